@@ -1,0 +1,20 @@
+# Notes
+
+## Open questions about the spec
+- **What is a candidate cause?** Here it's a part that the shop says can raise one of the active
+  codes, or that a confirmed repair has shown with one. The probabilities assume that exactly one
+  candidate failed, so a lone candidate gets 100%.
+- **What makes an open case end?** Only a technician can. Nothing expires, since the engine can't
+  know the outcome. A case stays on the list of open cases until it's confirmed or withdrawn.
+- **Can a mistaken confirmation be undone?** No, because that would shrink a count.
+
+## Rules that must always hold
+1. A learned count is a whole number, and never shrinks.
+2. A confirmed repair adds exactly one to each cell that it touches, and changes no other cell.
+3. A ranking lists each candidate cause exactly once, and never a likelier cause below a less likely
+   one.
+4. Replaying the history after a restart gives the very same probabilities, bit for bit.
+5. A case ends only by being confirmed or withdrawn, and only once, so no repair is counted twice.
+6. Whatever was reported as recorded survives a crash, and a crash never records half of a change.
+7. After a repair is confirmed, the next truck with the same codes never finds that part less
+   likely.
