@@ -1,0 +1,96 @@
+// The count tables of the network, and how they learn. Each part has a row. Its cells are the
+// number of times that the part failed and, for every code, the number of those failures in which
+// the code was lit, and in which it was unlit.
+pub module
+
+pub type Count = Int where it >= 0
+
+// What's known about one code when one part has failed.
+pub data Link {
+  is_listed: Bool,  // The shop says that the part can raise the code.
+  lit: Count,
+  unlit: Count,
+}
+
+// `links` has only the codes that the part is known to raise. Use `link` to look up any code.
+pub data Part { failures: Count, links: Map<Text, Link> }
+
+// A code that has no link was unlit in every one of the part's failures.
+pub fn Part.link(self, code: Str) -> Link {
+  @links.get(code) else Link { is_listed: false, lit: 0, unlit: @failures }
+}
+
+// Says that `after` is `before` with one more failure counted, in which just `codes` were lit.
+pub spec fn has_one_more_failure(before: Part, after: Part, codes: Set<Text>) -> Bool {
+  after.failures == before.failures + 1 and every code: Text {
+    after.link(code).is_listed == before.link(code).is_listed
+      and after.link(code).lit == before.link(code).lit + (if codes.has(code) { 1 } else { 0 })
+      and after.link(code).unlit == before.link(code).unlit + (if codes.has(code) { 0 } else { 1 })
+  }
+}
+
+fn Part.count_failure(edit self, codes: Set<Text>) {
+  claim has_one_more_failure(old self, self, codes)
+
+  for code in codes {
+    invariant @failures == old @failures
+    invariant every other: Text { @link(other) == (old self).link(other) }
+    invariant every other in codes { _rest.has(other) or @links.has(other) }
+
+    if not @links.has(code) { @links[code] = @link(code) }
+  }
+
+  for code, edit link in @links {
+    if codes.has(code) { link.lit += 1 } else { link.unlit += 1 }
+  }
+
+  @failures += 1
+}
+
+// The parts are in the order in which they were described.
+pub type Tables { pub readonly parts: Map<Text, Part> = Map() }
+  claim every method { no_count_shrinks(old self, self) }
+
+pub spec fn no_count_shrinks(before: Tables, after: Tables) -> Bool {
+  every name, was in before.parts {
+    after.parts.get(name) is some(now) and now.failures >= was.failures and every code: Text {
+      now.link(code).lit >= was.link(code).lit and now.link(code).unlit >= was.link(code).unlit
+    }
+  }
+}
+
+// Says that `after` is `before` with one repair of this part counted, and nothing else changed.
+pub spec fn has_one_more_repair(
+  before: Tables,
+  after: Tables,
+  name: Str,
+  codes: Set<Text>,
+) -> Bool {
+  before.parts.get(name) is some(was)
+    and after.parts.get(name) is some(now)
+    and has_one_more_failure(was, now, codes)
+    and every other: Text {
+      other == name or identical(after.parts.get(other), before.parts.get(other))
+    }
+}
+
+pub fn Tables.new() -> Tables { Tables {} }
+
+// Adds the rows of new parts. A part that's here already keeps the row that it has.
+pub fn Tables.add_parts(edit self, parts: Map<Text, Part>) {
+  claim every name: Text {
+    identical(@parts.get(name), (old @parts).get(name) else parts.get(name))
+  }
+
+  for name, part in parts {
+    if not @parts.has(name) { @parts[name] = part }
+  }
+}
+
+// Counts one confirmed repair of the part `name`, on a truck whose active codes were `codes`.
+pub fn Tables.learn(edit self, name: Str, codes: Set<Text>) {
+  require @parts.has(name)
+  claim has_one_more_repair(old self, self, name, codes)
+
+  @parts[name].count_failure(codes)
+}
