@@ -17,4 +17,4 @@
 5. A case ends only by being confirmed or withdrawn, and only once, so no repair is counted twice.
 6. Whatever was reported as recorded survives a crash, and a crash never records half of a change.
 7. After a repair is confirmed, the next truck with the same codes never finds that part less
-   likely.
+   likely, apart from rounding in the last digit.
