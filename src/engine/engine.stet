@@ -1,0 +1,134 @@
+// The shop's tables and cases, and the events that change them. The running program and a replay
+// both change them only through `apply`, so the same events always lead to the same state.
+pub module
+
+import network/ranking { Cause }
+import network/tables { Part, Tables }
+
+// A truck's arrival, with the ranking that the technician was given.
+pub data Visit { truck: Text, codes: Set<Text>, ranking: List<Cause> }
+
+pub type Case = open(Visit) | confirmed(part: Text) | withdrawn
+
+pub type Event =
+  | described(parts: Map<Text, Part>)
+  | opened(Visit)  // This takes the next case number.
+  | confirmed(number: Int, part: Text)
+  | withdrawn(number: Int)
+
+pub type Refusal =
+  | described_differently(part: Text)
+  | unknown_part(Text)
+  | unknown_case(Int)
+  | already_confirmed(number: Int, part: Text)
+  | already_withdrawn(number: Int)
+
+pub type Engine {
+  pub readonly tables: Tables = Tables.new(),
+  descriptions: Map<Text, Part> = Map(),  // Each part's row as it was before it learned anything.
+  pub readonly cases: List<Case> = [],    // Cases are numbered from 1.
+}
+  claim every method { tables.no_count_shrinks(old @tables, @tables) }
+
+  // No case is lost, and one that has ended never changes again.
+  claim every method {
+    @cases.size >= old @cases.size
+      and every at, was in old @cases { was is :open(_) or identical(@cases[at], was) }
+  }
+
+pub fn Engine.new() -> Engine { Engine {} }
+
+pub fn Engine.case(self, number: Int) -> read Case? {
+  if 1 <= number <= @cases.size { @cases[number - 1] } else { none }
+}
+
+// Ranks these codes by the tables as they are now.
+pub fn Engine.diagnose(self, truck: Str, codes: Set<Text>) -> Visit {
+  Visit { truck, codes, ranking: ranking.rank(@tables, codes) }
+}
+
+fn Engine.refusal_to_close(self, number: Int) -> Refusal? {
+  match @case(number) else return :unknown_case(number) {
+    :open(_) => none
+    :confirmed(part) => :already_confirmed(number, part)
+    :withdrawn => :already_withdrawn(number)
+  }
+}
+
+// Returns the reason why `apply` would refuse the event, if there is one.
+pub fn Engine.refusal(self, event: Event) -> Refusal? {
+  match event {
+    :described(parts) => {
+      for name, part in parts {
+        if @descriptions.get(name) is some(first) and first != part {
+          return :described_differently(name)
+        }
+      }
+
+      none
+    }
+    :opened(_) => none
+    :confirmed(number, part) => {
+      @refusal_to_close(number)
+        else if @tables.parts.has(part) { none } else { :unknown_part(part) }
+    }
+    :withdrawn(number) => @refusal_to_close(number)
+  }
+}
+
+pub fn Engine.apply(edit self, event: Event) fails Refusal {
+  claim if fails { identical(self, old self) }
+  claim if succeeds {
+    is_learned(event, old self, self) and is_tracked(event, old @cases, @cases)
+  }
+
+  // An open case can always be withdrawn, or confirmed with any described part. No other case can.
+  claim if event is :withdrawn(number) { succeeds == is_open(old @cases, number) }
+  claim if event is :confirmed(number, part) {
+    succeeds == (is_open(old @cases, number) and (old @tables).parts.has(part))
+  }
+
+  if @refusal(event) is some(reason) { fail reason }
+  match event {
+    :described(parts) => {
+      @tables.add_parts(parts)
+      for name, part in parts { @descriptions[name] = part }
+    }
+    :opened(visit) => @cases.push(:open(visit))
+    :confirmed(number, part) => {
+      :open(visit) = @cases[number - 1] else panic("a case that isn't open is refused")
+      @tables.learn(part, visit.codes)
+      @cases[number - 1] = :confirmed(part)
+    }
+    :withdrawn(number) => @cases[number - 1] = :withdrawn
+  }
+}
+
+spec fn is_open(cases: [Case], number: Int) -> Bool {
+  1 <= number <= cases.size and cases[number - 1] is :open(_)
+}
+
+// Only a confirmed repair changes a part's counts, and it counts the codes of its own case.
+spec fn is_learned(event: Event, before: Engine, after: Engine) -> Bool {
+  match event {
+    :described(_) => every name, row in before.tables.parts {
+      identical(after.tables.parts.get(name), some(row))
+    }
+    :opened(_) | :withdrawn(_) => identical(after.tables, before.tables)
+    :confirmed(number, part) => 1 <= number <= before.cases.size
+      and before.cases[number - 1] is :open(visit)
+      and tables.has_one_more_repair(before.tables, after.tables, part, visit.codes)
+  }
+}
+
+// A case changes only when it is itself confirmed or withdrawn.
+spec fn is_tracked(event: Event, before: [Case], after: [Case]) -> Bool {
+  match event {
+    :described(_) => identical(after, before)
+    :opened(visit) => identical(after, before + [Case.open(visit)])
+    :confirmed(number, part) => is_open(before, number)
+      and identical(after, before.with_item_at(number - 1, :confirmed(part)))
+    :withdrawn(number) =>
+      is_open(before, number) and identical(after, before.with_item_at(number - 1, :withdrawn))
+  }
+}
