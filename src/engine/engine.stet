@@ -2,6 +2,7 @@
 // both change them only through `apply`, so the same events always lead to the same state.
 pub module
 
+import bytes { Bytes }
 import network/ranking { Cause }
 import network/tables { Part, Tables }
 
@@ -36,7 +37,14 @@ pub type Engine {
       and every at, was in old @cases { was is :open(_) or identical(@cases[at], was) }
   }
 
+pub Engine is Bytes
+
 pub fn Engine.new() -> Engine { Engine {} }
+
+// This is stricter than `==`, which would ignore the order of a Map, on which rankings depend.
+pub fn Engine.is_identical(self, other: Engine) -> Bool {
+  bytes.encode(self) == bytes.encode(other)
+}
 
 pub fn Engine.case(self, number: Int) -> read Case? {
   if 1 <= number <= @cases.size { @cases[number - 1] } else { none }

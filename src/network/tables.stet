@@ -3,6 +3,8 @@
 // the code was lit, and in which it was unlit.
 pub module
 
+import bytes { Bytes }
+
 pub type Count = Int where it >= 0
 
 // What's known about one code when one part has failed.
@@ -50,6 +52,8 @@ fn Part.count_failure(edit self, codes: Set<Text>) {
 // The parts are in the order in which they were described.
 pub type Tables { pub readonly parts: Map<Text, Part> = Map() }
   claim every method { no_count_shrinks(old self, self) }
+
+pub Tables is Bytes
 
 pub spec fn no_count_shrinks(before: Tables, after: Tables) -> Bool {
   every name, was in before.parts {

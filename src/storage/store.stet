@@ -1,0 +1,95 @@
+// Keeps a shop's history in a folder. Every event is in a write-ahead log, and synced, before it's
+// applied, and opening the store applies the logged events again.
+pub module
+
+import bytes { Bytes }
+import error
+import io
+import engine/engine { Engine, Event }
+import server/wal
+
+const log_name = "log"
+
+pub data Entry { at: Moment, event: Event }
+
+// What the log holds.
+type Record = entry(Entry)
+
+Record is Bytes { is_saved = true }
+
+// The failure for a folder in which no parts have been described.
+pub data NoShop {}
+
+// All that replaying the log gives.
+pub type State { pub readonly engine: Engine = Engine.new(), recent: List<Entry> = [] }
+
+fn State.apply(edit self, take record: Record) {
+  match take record {
+    :entry(entry) => {
+      @engine.apply(entry.event)
+      @recent.push(entry)
+    }
+  }
+}
+
+// Returns false if the record can't be read, or couldn't have followed the ones before it.
+fn State.replay(edit self, saved: [u8]) -> Bool {
+  @apply(bytes.try_decode<Record>(saved) else return false) catch engine.Refusal(_) { return false }
+  true
+}
+
+// Calls `visit` with every entry that was ever recorded, the oldest first.
+pub fn State.each_entry<E>(self, visit: fn(Entry) fails E) {
+  for entry in @recent { visit(entry) }
+}
+
+// Reads the store without changing it. The lock keeps out a change that's only half recorded.
+pub fn read(folder: Path) -> State {
+  require_log(folder)
+  _lock = io.lock("{folder}/", shared: true)
+  var state = State {}
+  wal.read(folder, log_name, saved => state.replay(saved))
+  if state.engine.tables.parts.is_empty() { fail NoShop {} }
+  state
+}
+
+// A mistyped folder mustn't quietly become a new, empty shop.
+fn require_log(folder: Path) {
+  if not io.exists("{folder}/{log_name}.0") and not io.exists("{folder}/{log_name}.1") {
+    fail NoShop {}
+  }
+}
+
+// A store that's open for changes. Other runs wait until it's dropped.
+pub type Store { log: wal.BlockingLog, lock: io.Lock, pub readonly state: State }
+
+pub fn open(folder: Path) -> Store {
+  require_log(folder)
+  store = open_or_create(folder)
+  if store.state.engine.tables.parts.is_empty() { fail NoShop {} }
+  store
+}
+
+pub fn open_or_create(folder: Path) -> Store {
+  io.make_folders(folder)
+  lock = io.lock("{folder}/")
+  var state = State {}
+  log = wal.open_blocking(folder, log_name, saved => state.replay(saved))
+
+  // Otherwise a repeated command could report an event as recorded that a power cut would undo.
+  if not log.is_ok() {
+    fail error.other("the log can't be made safe after a crash. Is the disk full?")
+  }
+
+  Store { log, lock, state }
+}
+
+// Makes the event durable, and then applies it. An event that's refused isn't logged.
+pub fn Store.record(edit self, event: Event) {
+  claim if succeeds { wal.BlockingLog.append returned _ }
+
+  if @state.engine.refusal(event) is some(reason) { fail reason }
+  record: Record = :entry(Entry { at: Clock.now(), event })
+  @log.append(bytes.encode(record))
+  @state.apply(record)
+}
