@@ -1,0 +1,65 @@
+// Reads the shop's description of its parts, which has a line for each:
+//
+//     egr-valve 18 P0401=14 P0404    # It failed 18 times, with P0401 lit in 14 of them.
+//
+// A code with no count starts with nothing in its cells.
+pub module
+
+import network/tables { Count, Link, Part }
+import ./names { Word }
+
+// This leaves room to count repairs while every count is still exact as a float.
+const max_starting_count = 1_000_000_000_000_000
+
+pub table Problem | message: Str {
+  bad_name        | "a part or a code has to be one word, with no comma or ="
+  bad_failures    | "expected the part's failure count, a whole number from 0 to 10^15"
+  bad_lit_count   | "a code's count has to be a whole number from 0 to the part's failure count"
+  no_codes        | "a part needs at least one code"
+  repeated_code   | "a code is listed twice"
+  repeated_part   | "this part is on an earlier line too"
+}
+
+pub data BadLine { number: Int, problem: Problem }
+
+pub fn parse(text: Str) -> Map<Text, Part> fails BadLine {
+  var parts = Map<Text, Part>()
+  for at, line in text.trim_prefix("\u{feff}").lines() {
+    add_line(edit parts, line) catch problem { fail BadLine { number: at + 1, problem } }
+  }
+
+  parts
+}
+
+fn add_line(edit parts: Map<Text, Part>, line: Str) {
+  (before_comment, _) = line.cut('#')
+  words = before_comment.words().list()
+  if words.is_empty() { return }
+
+  name = names.part(Word.of(words[0]) else fail Problem.bad_name)
+  if parts.has(name) { fail Problem.repeated_part }
+  failures = parse_count(words.get(1) else "", max_starting_count) else fail Problem.bad_failures
+
+  var links = Map<Text, Link>()
+  for word in words[2..] {
+    (code, link) = parse_link(word, failures)
+    if links.has(code) { fail Problem.repeated_code }
+    links[code] = link
+  }
+
+  if links.is_empty() { fail Problem.no_codes }
+  parts[name] = Part { failures, links }
+}
+
+fn parse_link(word: Str, failures: Count) -> (Text, Link) {
+  (before, after) = word.cut('=')
+  code = names.code(Word.of(before) else fail Problem.bad_name)
+  digits = after else return (code, Link { is_listed: true, lit: 0, unlit: 0 })
+  lit = parse_count(digits, failures) else fail Problem.bad_lit_count
+  (code, Link { is_listed: true, lit, unlit: failures - lit })
+}
+
+fn parse_count(digits: Str, most: Count) -> Count? {
+  count = try Count.of(try digits.parse_digits(10))
+  if count <= most { count } else { none }
+}

@@ -1,0 +1,38 @@
+test "reads parts, with or without a count for each code" {
+  parts = parse("\u{feff}# Our parts\r\n\r\nEGR-valve\t18 p0401=14 P0404 # sticks\r\nhorn 0 B1")
+
+  expect parts.keys() == ["egr-valve", "horn"]
+  expect parts["egr-valve"].failures == 18
+  expect parts["egr-valve"].links == Map.of_pairs([
+    ("P0401", Link { is_listed: true, lit: 14, unlit: 4 }),
+    ("P0404", Link { is_listed: true, lit: 0, unlit: 0 }),
+  ])
+}
+
+test "says which line is wrong, and why" {
+  (line, problem) = each(
+    ("pump", Problem.bad_failures),
+    ("pump A", Problem.bad_failures),
+    ("pump -1 A", Problem.bad_failures),
+    ("pump 1.5 A", Problem.bad_failures),
+    ("pump 1000000000000001 A", Problem.bad_failures),
+    ("pump 99999999999999999999 A", Problem.bad_failures),
+    ("pump 3", Problem.no_codes),
+    ("pump 3 A=4", Problem.bad_lit_count),
+    ("pump 3 A=", Problem.bad_lit_count),
+    ("pump 3 =1", Problem.bad_name),
+    ("pump 3 A,B", Problem.bad_name),
+    ("pump, 3 A", Problem.bad_name),
+    ("pump 3 A a=1", Problem.repeated_code),
+    ("HORN 3 A", Problem.repeated_part),
+  )
+
+  expect (parse("horn 1 B\n{line}") catch e {
+    expect e == BadLine { number: 2, problem }
+    Map()
+  }).is_empty()
+}
+
+test "any line is read or refused, without a panic" (words: List<Text>, failures: u64) {
+  _ = parse("pump {failures} {words.join(" ")}") catch _ { return }
+}

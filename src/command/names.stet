@@ -1,0 +1,20 @@
+// How parts, codes and trucks are spelled. Case is folded on the way in, so that p0401 and P0401
+// aren't learned as two codes.
+pub module
+
+pub type Word = Text where is_word(it), "has to be one word, with no comma, = or #"
+pub type Truck = Text where not it.is_blank() and is_printable(it), "has to be a printable name"
+
+fn is_printable(text: Str) -> Bool { text.chars.all(c => not c.is_unsafe_to_print()) }
+
+fn is_word(text: Str) -> Bool {
+  not text.is_empty()
+    and is_printable(text)
+    and text.chars.all(c => not c.is_space() and c is not ',' | '=' | '#')
+}
+
+pub fn part(word: Word) -> Text { word.lower_ascii() }
+pub fn code(word: Word) -> Text { word.upper_ascii() }
+
+expect is_word("SPN-3251/0") and is_word("kühler")
+expect ["", "a b", "P1,P2", "a\u{1b}b", "a\u{a0}b"].all(text => not is_word(text))
