@@ -8,3 +8,5 @@ folder src/command restricted
 // All that this program may access. If its code needs more, stet check says what to add.
 limits src/main.stet
   may read args
+  may edit $--data, data
+  only src/storage/ may use files except files.read

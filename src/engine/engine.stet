@@ -55,6 +55,15 @@ pub fn Engine.diagnose(self, truck: Str, codes: Set<Text>) -> Visit {
   Visit { truck, codes, ranking: ranking.rank(@tables, codes) }
 }
 
+// Returns true if just what the event asks for has been done already. That lets someone who doesn't
+// know whether a command got through, as after a crash, safely run it again.
+pub fn Engine.is_repeat(self, event: Event) -> Bool {
+  match event {
+    :described(parts) => parts.all((name, part) => @descriptions.get(name) == part)
+    else => false
+  }
+}
+
 fn Engine.refusal_to_close(self, number: Int) -> Refusal? {
   match @case(number) else return :unknown_case(number) {
     :open(_) => none

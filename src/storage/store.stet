@@ -43,12 +43,22 @@ pub fn State.each_entry<E>(self, visit: fn(Entry) fails E) {
   for entry in @recent { visit(entry) }
 }
 
-// Reads the store without changing it. The lock keeps out a change that's only half recorded.
+// Reads the store, and records nothing. The lock keeps out a change that's only half recorded.
 pub fn read(folder: Path) -> State {
   require_log(folder)
-  _lock = io.lock("{folder}/", shared: true)
+  lock = io.lock("{folder}/", shared: true)
   var state = State {}
-  wal.read(folder, log_name, saved => state.replay(saved))
+  wal.read(
+    folder,
+    log_name,
+    saved => state.replay(saved),
+  ) catch error.Error { cause: :missing, .. } {
+    // One of the log's two files is missing. Only opening it can tell whether that's damage, or a
+    // crash as the log was being created.
+    _ = take lock
+    return open(folder).state
+  }
+
   if state.engine.tables.parts.is_empty() { fail NoShop {} }
   state
 }
