@@ -4,6 +4,7 @@ import error
 import io
 import system
 import command/description
+import command/names { Truck, Word }
 import command/report
 import engine/engine
 import storage/store
@@ -15,10 +16,20 @@ data Options {
 }
 
 type Command =
-  // add the parts in a file, which has lines like: pump 12 P0087=9 P0191
-  | describe(file: cli.File)
-  | tables  // print the count tables
+  | describe(file: cli.File)        // add the parts in a file of lines like: pump 12 P0087=9 P0191
+  | open(codes: Codes, Arrival)     // open a case for a truck's active codes, and rank their causes
+  | confirm(case: Int, part: Word)  // end a case with the part that was at fault, and learn from it
+  | withdraw(case: Int)             // end a case without learning from it
+  | cases                           // list the cases that are still open
+  | tables                          // print the count tables
 
+data Arrival {
+  truck: Truck,  // the truck's name or number
+}
+
+type Codes = List<Word> where it.size > 0
+
+Arrival is cli.Cli { truck as "--truck NAME" }
 Options is cli.Cli { folder as "--data FOLDER", command as "COMMAND" }
 
 const exit_refused: u8 = 1
@@ -40,14 +51,38 @@ fn describe(folder: Path, file: cli.File) -> Text {
 
   var shop = store.open_or_create(folder)
   had = shop.state.engine.tables.parts.size
-  if not shop.state.engine.is_repeat(:described(parts)) { shop.record(:described(parts)) }
+  shop.record(:described(parts))
   has = shop.state.engine.tables.parts.size
   "added {(has - had).with_noun("part", "parts")}, for a total of {has}\n"
+}
+
+fn open_case(folder: Path, truck: Str, words: [Word]) -> Text {
+  codes = Set.of(words.map(word => names.code(word)).sorted())
+  var shop = store.open(folder)
+  shop.record(:opened(shop.state.engine.diagnose(truck, codes)))
+  (number, visit) = shop.state.engine.find_open(truck, codes) else panic("the case was just opened")
+  report.diagnosis(number, visit) + report.unknown_codes(shop.state.engine.tables, codes)
+}
+
+fn confirm(folder: Path, number: Int, part: Str) -> Text {
+  var shop = store.open(folder)
+  shop.record(:confirmed(number, part))
+  "case {number} is confirmed as {part}\n"
+}
+
+fn withdraw(folder: Path, number: Int) -> Text {
+  var shop = store.open(folder)
+  shop.record(:withdrawn(number))
+  "case {number} is withdrawn\n"
 }
 
 fn run(folder: Path, command: Command) -> Text {
   match command {
     :describe(file) => describe(folder, file)
+    :open(codes, arrival) => open_case(folder, arrival.truck, codes)
+    :confirm(number, part) => confirm(folder, number, names.part(part))
+    :withdraw(number) => withdraw(folder, number)
+    :cases => report.open_cases(store.read(folder).engine.cases)
     :tables => report.counts(store.read(folder).engine.tables)
   }
 }

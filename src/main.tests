@@ -75,6 +75,106 @@ test "each folder is a shop of its own" with scenarios {
   })
 }
 
+// These digits were worked out apart from this program. If one changes, old histories won't replay.
+test "a confirmed repair moves its part up for the next truck" with scenarios {
+  with_shop(() => {
+    expect run_command("open --truck T1 b A a") == printed("""
+      case 1: truck T1, codes A B
+      1.  turbo  96.2%  0.962256455472649
+      2.  valve   3.8%  0.037743544527351035
+      """)
+    expect run_command("confirm 1 Valve") == printed("case 1 is confirmed as valve")
+    expect run_command("open --truck T2 A B") == printed("""
+      case 2: truck T2, codes A B
+      1.  turbo  80.7%  0.8066929495002041
+      2.  valve  19.3%  0.1933070504997958
+      """)
+  })
+}
+
+test "a code that nobody described is learned from a repair" with scenarios {
+  with_shop(() => {
+    expect run_command("open --truck T1 Z") == printed(
+      "case 1: truck T1, codes Z\nno candidate causes\nnote: no part is known to raise Z"
+    )
+    expect run_command("confirm 1 battery").exit_code == 0
+    expect run_command("open --truck T2 Z")
+      == printed("case 2: truck T2, codes Z\n1.  battery  100.0%  1")
+    expect run_command("tables").stdout.contains("Z       1     50  learned")
+  })
+}
+
+test "a case is listed until it ends, and ends only once" with scenarios {
+  with_shop(() => {
+    expect run_command("open --truck 'Unit 7' A").exit_code == 0
+    expect run_command("open --truck 'Unit 7' C Z").exit_code == 0
+    expect run_command("confirm 1 horn") == complaint(1, "no part is named horn")
+    expect run_command("withdraw 3") == complaint(1, "there's no case 3")
+    expect run_command("cases") == printed("""
+      case  truck   likeliest  codes
+         1  Unit 7  valve      A
+         2  Unit 7  battery    C Z
+      """)
+
+    expect run_command("confirm 1 valve").exit_code == 0
+    expect run_command("withdraw 2") == printed("case 2 is withdrawn")
+    expect run_command("confirm 1 turbo") == complaint(1, "case 1 is already confirmed as valve")
+    expect run_command("confirm 2 turbo") == complaint(1, "case 2 is already withdrawn")
+    expect run_command("cases") == printed("no open cases")
+  })
+}
+
+// The commands that change a shop in which case 1 is open.
+table Change      | arguments: Str {
+  describe        | "describe more"
+  open            | "open --truck T2 A B"
+  confirm         | "confirm 1 turbo"
+  confirm_another | "confirm 1 valve"
+  withdraw        | "withdraw 1"
+}
+
+fn with_open_case(scene: fn()) {
+  with_shop(() => {
+    expect run_command("open --truck T1 A B").exit_code == 0
+    scene()
+  })
+}
+
+test "a command that's run twice counts once" with scenarios {
+  with_open_case(() => {
+    change = each(Change.all)
+    expect run_command(change.arguments).exit_code == 0
+    once = (run_command("tables"), run_command("cases"))
+    expect run_command(change.arguments).exit_code == 0
+    expect (run_command("tables"), run_command("cases")) == once
+  })
+}
+
+test "a bad command line is refused" with scenarios {
+  with_shop(() => {
+    arguments = each(
+      "",
+      "open A",
+      "open --truck T1",
+      "open --truck ' ' A",
+      "open --truck T1 A,B",
+      "confirm x valve",
+    )
+    expect run_command(arguments).exit_code == 2
+  })
+}
+
+test "whatever fails, a change is kept whole or not at all" with scenarios {
+  change = each(Change.all)
+  with_open_case(() => check_all_or_nothing(change.arguments, reads: ["tables", "cases"]))
+}
+
+test "two commands at once act as if one ran after the other" with scenarios {
+  first = each(Change.all).arguments
+  second = each(Change.all.map(change => change.arguments) + ["tables"])
+  with_open_case(() => check_concurrent(first, second, reads: ["tables", "cases"]))
+}
+
 test "whatever fails, the first description is kept whole or not at all" with scenarios {
   with_no_shop(() => check_all_or_nothing("describe parts", reads: ["tables"]))
 }

@@ -2,7 +2,7 @@
 pub module
 
 import unicode
-import engine/engine { Refusal }
+import engine/engine { Case, Refusal, Visit }
 import network/tables { Tables }
 
 pub fn refusal(reason: Refusal) -> Text {
@@ -28,4 +28,48 @@ pub fn counts(learned: Tables) -> Text {
   }
 
   unicode.format_table(rows, [:left, :right, :left, :right, :right])
+}
+
+fn code_list(visit: Visit) -> Text { visit.codes.keys().join(" ") }
+
+// Each probability is printed twice: rounded, and with the digits that identify it to the last bit.
+pub fn diagnosis(number: Int, visit: Visit) -> Text {
+  var rows = List<List<Text>>()
+  for at, cause in visit.ranking {
+    rows.push([
+      "{at + 1}.",
+      cause.part,
+      "{(cause.probability * 100.0).to_fixed(1)}%",
+      "{cause.probability}",
+    ])
+  }
+
+  causes = if rows.is_empty() {
+    "no candidate causes\n"
+  } else {
+    unicode.format_table(rows, [:right, :left, :right])
+  }
+
+  "case {number}: truck {visit.truck}, codes {code_list(visit)}\n{causes}"
+}
+
+// Such a code is accepted, since a repair may teach it, but it's often a typing mistake.
+pub fn unknown_codes(learned: Tables, codes: Set<Text>) -> Text {
+  unknown = codes.filter(code => not learned.parts.any((_, part) => part.links.has(code)))
+  if unknown.is_empty() {
+    ""
+  } else {
+    "note: no part is known to raise {unknown.keys().join(" ")}\n"
+  }
+}
+
+pub fn open_cases(cases: [Case]) -> Text {
+  var rows: List<List<Text>> = [["case", "truck", "likeliest", "codes"]]
+  for at, case in cases {
+    if case is :open(visit) {
+      rows.push(["{at + 1}", visit.truck, visit.ranking.first()?.part else "-", code_list(visit)])
+    }
+  }
+
+  if rows.size == 1 { "no open cases\n" } else { unicode.format_table(rows, [:right]) }
 }

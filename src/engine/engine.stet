@@ -60,8 +60,21 @@ pub fn Engine.diagnose(self, truck: Str, codes: Set<Text>) -> Visit {
 pub fn Engine.is_repeat(self, event: Event) -> Bool {
   match event {
     :described(parts) => parts.all((name, part) => @descriptions.get(name) == part)
-    else => false
+    :opened(visit) => @find_open(visit.truck, visit.codes) is not none
+    :confirmed(number, part) => @case(number) is some(:confirmed(recorded)) and recorded == part
+    :withdrawn(number) => @case(number) is some(:withdrawn)
   }
+}
+
+// Returns the number of this truck's open case for just these codes, and its visit.
+pub fn Engine.find_open(self, truck: Str, codes: Set<Text>) -> (Int, Visit)? {
+  for at, case in @cases {
+    if case is :open(visit) and visit.truck == truck and visit.codes == codes {
+      return (at + 1, visit)
+    }
+  }
+
+  none
 }
 
 fn Engine.refusal_to_close(self, number: Int) -> Refusal? {

@@ -94,10 +94,14 @@ pub fn open_or_create(folder: Path) -> Store {
   Store { log, lock, state }
 }
 
-// Makes the event durable, and then applies it. An event that's refused isn't logged.
+// Makes the event durable, and then applies it. An event that's refused isn't logged, and nor is
+// one that only repeats what's been done.
 pub fn Store.record(edit self, event: Event) {
-  claim if succeeds { wal.BlockingLog.append returned _ }
+  claim if succeeds {
+    (old @state).engine.is_repeat(event) or wal.BlockingLog.append returned _
+  }
 
+  if @state.engine.is_repeat(event) { return }
   if @state.engine.refusal(event) is some(reason) { fail reason }
   record: Record = :entry(Entry { at: Clock.now(), event })
   @log.append(bytes.encode(record))
