@@ -6,6 +6,7 @@ import system
 import command/description
 import command/names { Truck, Word }
 import command/report
+import engine/audit { Replay }
 import engine/engine
 import storage/store
 
@@ -16,12 +17,15 @@ data Options {
 }
 
 type Command =
-  | describe(file: cli.File)        // add the parts in a file of lines like: pump 12 P0087=9 P0191
-  | open(codes: Codes, Arrival)     // open a case for a truck's active codes, and rank their causes
+  | describe(file: cli.File)  // add the parts in a file of lines like: pump 12 P0087=9 P0191
+  | open(codes: Codes, Arrival)  // open a case for a truck's active codes, and rank their causes
   | confirm(case: Int, part: Word)  // end a case with the part that was at fault, and learn from it
-  | withdraw(case: Int)             // end a case without learning from it
-  | cases                           // list the cases that are still open
-  | tables                          // print the count tables
+  | withdraw(case: Int)  // end a case without learning from it
+  | cases  // list the cases that are still open
+  | tables  // print the count tables
+  | history  // list everything that has been recorded
+  | explain(case: Int)  // replay the history up to a case, and show why it was ranked as it was
+  | audit  // replay the whole history, and check every ranking and count
 
 data Arrival {
   truck: Truck,  // the truck's name or number
@@ -36,6 +40,7 @@ const exit_refused: u8 = 1
 const exit_bad_input: u8 = 2
 const exit_storage_failed: u8 = 3
 const exit_output_lost: u8 = 4
+const exit_audit_failed: u8 = 5
 
 data BadInput { message: Text }
 
@@ -76,6 +81,40 @@ fn withdraw(folder: Path, number: Int) -> Text {
   "case {number} is withdrawn\n"
 }
 
+fn history(folder: Path) -> Text {
+  var text = "", last_case = 0
+  store.read(folder).each_entry(entry => {
+    if entry.event is :opened(_) { last_case += 1 }
+    text.add(report.history_line(entry.at, entry.event, last_case))
+  })
+
+  text
+}
+
+fn explain(folder: Path, number: Int) -> Text {
+  state = store.read(folder)
+  if state.engine.case(number) is none { fail engine.Refusal.unknown_case(number) }
+
+  var replay = Replay.new(), explanation: Text? = none
+  state.each_entry(entry => {
+    if explanation is not none { return }
+    replay.step(entry.event)
+    if entry.event is :opened(visit) and replay.engine.cases.size == number {
+      explanation = report.explanation(number, visit, replay.engine.tables)
+    }
+  })
+
+  explanation else fail audit.Mismatch.state
+}
+
+fn audit_history(folder: Path) -> Text {
+  state = store.read(folder)
+  var replay = Replay.new()
+  state.each_entry(entry => replay.step(entry.event))
+  replay.finish(state.engine)
+  report.passed_audit(state.engine.cases)
+}
+
 fn run(folder: Path, command: Command) -> Text {
   match command {
     :describe(file) => describe(folder, file)
@@ -84,6 +123,9 @@ fn run(folder: Path, command: Command) -> Text {
     :withdraw(number) => withdraw(folder, number)
     :cases => report.open_cases(store.read(folder).engine.cases)
     :tables => report.counts(store.read(folder).engine.tables)
+    :history => history(folder)
+    :explain(number) => explain(folder, number)
+    :audit => audit_history(folder)
   }
 }
 
@@ -99,6 +141,7 @@ fn main() -> u8 {
       engine.Refusal(reason) => complain(exit_refused, report.refusal(reason))
       store.NoShop(_) =>
         complain(exit_refused, "there's no shop here yet. Run describe first, or check --data")
+      audit.Mismatch(found) => complain(exit_audit_failed, report.mismatch(found))
       BadInput(bad) => complain(exit_bad_input, bad.message)
       io.Error(e) => complain(exit_storage_failed, "{e}")
       error.Error(e) => complain(exit_storage_failed, e.operator_message())

@@ -140,6 +140,57 @@ fn with_open_case(scene: fn()) {
   })
 }
 
+test "an auditor sees a ranking as it was, whatever has been learned since" with scenarios {
+  with_open_case(() => {
+    expect run_command("confirm 1 valve").exit_code == 0
+    reported = run_command("open --truck T2 A").stdout
+    expect run_command("confirm 2 turbo").exit_code == 0
+    scenarios.power_loss()
+
+    expect run_command("explain 2") == printed("""
+      {reported}
+      valve is weighted by the product of:
+        20.000000  prior       19 failures, plus 1
+         0.764286  A active    lit in 15, unlit in 4
+         0.952381  B inactive  lit in 1, unlit in 18
+
+      turbo is weighted by the product of:
+        9.000000  prior       8 failures, plus 1
+        0.505000  A active    lit in 4, unlit in 4
+        0.200000  B inactive  lit in 7, unlit in 1
+      """)
+    expect run_command("explain 1").stdout.contains("0.010000  B active  not a code of this part")
+    expect run_command("explain 3") == complaint(1, "there's no case 3")
+    expect run_command("audit") == printed("""
+      every ranking and every count was reproduced bit for bit
+      cases: 2 confirmed, 0 withdrawn, 0 open
+      """)
+  })
+}
+
+test "the history lists each event once, in order" with scenarios {
+  with_open_case(() => {
+    for arguments in [
+      "open --truck T1 B A",
+      "open --truck T2 C",
+      "withdraw 2",
+      "confirm 1 turbo",
+      "withdraw 2",
+    ] {
+      expect run_command(arguments).exit_code == 0
+    }
+
+    without_times = run_command("history").stdout.lines().map(line => "{line.cut(' ').1 else ""}")
+    expect without_times == [
+      "described valve turbo battery",
+      "opened case 1: truck T1, codes A B",
+      "opened case 2: truck T2, codes C",
+      "withdrew case 2",
+      "confirmed case 1 as turbo",
+    ]
+  })
+}
+
 test "a command that's run twice counts once" with scenarios {
   with_open_case(() => {
     change = each(Change.all)
@@ -166,7 +217,7 @@ test "a bad command line is refused" with scenarios {
 
 test "whatever fails, a change is kept whole or not at all" with scenarios {
   change = each(Change.all)
-  with_open_case(() => check_all_or_nothing(change.arguments, reads: ["tables", "cases"]))
+  with_open_case(() => check_all_or_nothing(change.arguments, reads: ["tables", "cases", "audit"]))
 }
 
 test "two commands at once act as if one ran after the other" with scenarios {

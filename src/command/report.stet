@@ -2,7 +2,9 @@
 pub module
 
 import unicode
-import engine/engine { Case, Refusal, Visit }
+import engine/audit { Mismatch }
+import engine/engine { Case, Event, Refusal, Visit }
+import network/ranking { Factor }
 import network/tables { Tables }
 
 pub fn refusal(reason: Refusal) -> Text {
@@ -32,6 +34,10 @@ pub fn counts(learned: Tables) -> Text {
 
 fn code_list(visit: Visit) -> Text { visit.codes.keys().join(" ") }
 
+fn case_title(number: Int, visit: Visit) -> Text {
+  "case {number}: truck {visit.truck}, codes {code_list(visit)}"
+}
+
 // Each probability is printed twice: rounded, and with the digits that identify it to the last bit.
 pub fn diagnosis(number: Int, visit: Visit) -> Text {
   var rows = List<List<Text>>()
@@ -50,7 +56,7 @@ pub fn diagnosis(number: Int, visit: Visit) -> Text {
     unicode.format_table(rows, [:right, :left, :right])
   }
 
-  "case {number}: truck {visit.truck}, codes {code_list(visit)}\n{causes}"
+  "{case_title(number, visit)}\n{causes}"
 }
 
 // Such a code is accepted, since a repair may teach it, but it's often a typing mistake.
@@ -72,4 +78,58 @@ pub fn open_cases(cases: [Case]) -> Text {
   }
 
   if rows.size == 1 { "no open cases\n" } else { unicode.format_table(rows, [:right]) }
+}
+
+// `last_case` is the number of the newest case, once this event has happened.
+pub fn history_line(at: Moment, event: Event, last_case: Int) -> Text {
+  what = match event {
+    :described(parts) => "described {parts.keys().join(" ")}"
+    :opened(visit) => "opened {case_title(last_case, visit)}"
+    :confirmed(number, part) => "confirmed case {number} as {part}"
+    :withdrawn(number) => "withdrew case {number}"
+  }
+
+  "{at} {what}\n"
+}
+
+// Shows a case's ranking, and the factors that the tables of that time gave each of its causes.
+pub fn explanation(number: Int, visit: Visit, then: Tables) -> Text {
+  var text = diagnosis(number, visit)
+  for cause in visit.ranking {
+    rows = ranking.factors(then.parts[cause.part], visit.codes).map(factor => factor_row(factor))
+    text.add("\n{cause.part} is weighted by the product of:\n")
+    text.add(unicode.format_table(rows, [:left, :right]))
+  }
+
+  text
+}
+
+fn factor_row(factor: Factor) -> List<Text> {
+  (subject, evidence) = match factor.reason {
+    :prior(failures) => ("prior", "{failures.with_noun("failure", "failures")}, plus 1")
+    :active(code, link) => ("{code} active", "lit in {link.lit}, unlit in {link.unlit}")
+    :inactive(code, link) => ("{code} inactive", "lit in {link.lit}, unlit in {link.unlit}")
+    :stray(code) => ("{code} active", "not a code of this part")
+  }
+
+  ["", factor.value.to_fixed(6), subject, evidence]
+}
+
+pub fn passed_audit(cases: [Case]) -> Text {
+  confirmed = cases.count(case => case is :confirmed(_))
+  withdrawn = cases.count(case => case is :withdrawn)
+  """
+    every ranking and every count was reproduced bit for bit
+    cases: {confirmed} confirmed, {withdrawn} withdrawn, {cases.size - confirmed - withdrawn} open
+
+    """
+}
+
+pub fn mismatch(found: Mismatch) -> Text {
+  match found {
+    :ranking(number) => "the replay doesn't give the ranking that was recorded for case {number}"
+    :impossible_event(reason) =>
+      "the history has an event that can't have happened: {refusal(reason)}"
+    :state => "the replay doesn't give the tables and cases that are in use"
+  }
 }

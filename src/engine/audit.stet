@@ -1,0 +1,39 @@
+// Replays a history from its first event, and checks what was saved against the result.
+pub module
+
+import network/ranking { Cause }
+import ./engine { Engine, Event, Refusal }
+
+pub type Mismatch =
+  | ranking(case: Int)  // The case's recorded ranking isn't the one that its tables give.
+  | impossible_event(Refusal)
+  | state  // The tables or cases in use aren't the ones that the history leads to.
+
+pub type Replay { pub readonly engine: Engine = Engine.new() }
+
+pub fn Replay.new() -> Replay { Replay {} }
+
+// Applies the history's next event. If it opens a case, the ranking is first worked out again.
+pub fn Replay.step(edit self, event: Event) fails Mismatch {
+  claim if succeeds and event is :opened(visit) {
+    has_same_bits(visit.ranking, ranking.rank((old @engine).tables, visit.codes))
+  }
+
+  if event is :opened(visit)
+      and not has_same_bits(visit.ranking, ranking.rank(@engine.tables, visit.codes)) {
+    fail Mismatch.ranking(@engine.cases.size + 1)
+  }
+
+  @engine.apply(event) catch reason { fail Mismatch.impossible_event(reason) }
+}
+
+// Checks the engine that's in use, once the whole history has been replayed.
+pub fn Replay.finish(self, in_use: Engine) fails Mismatch {
+  if not @engine.is_identical(in_use) { fail Mismatch.state }
+}
+
+fn has_same_bits(a: [Cause], b: [Cause]) -> Bool {
+  a.size == b.size and every i in 0..a.size {
+    a[i].part == b[i].part and a[i].probability.bits() == b[i].probability.bits()
+  }
+}
