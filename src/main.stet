@@ -83,7 +83,7 @@ fn withdraw(folder: Path, number: Int) -> Text {
 
 fn history(folder: Path) -> Text {
   var text = "", last_case = 0
-  store.read(folder).each_entry(entry => {
+  store.read(folder).each_entry(folder, entry => {
     if entry.event is :opened(_) { last_case += 1 }
     text.add(report.history_line(entry.at, entry.event, last_case))
   })
@@ -96,7 +96,7 @@ fn explain(folder: Path, number: Int) -> Text {
   if state.engine.case(number) is none { fail engine.Refusal.unknown_case(number) }
 
   var replay = Replay.new(), explanation: Text? = none
-  state.each_entry(entry => {
+  state.each_entry(folder, entry => {
     if explanation is not none { return }
     replay.step(entry.event)
     if entry.event is :opened(visit) and replay.engine.cases.size == number {
@@ -110,7 +110,7 @@ fn explain(folder: Path, number: Int) -> Text {
 fn audit_history(folder: Path) -> Text {
   state = store.read(folder)
   var replay = Replay.new()
-  state.each_entry(entry => replay.step(entry.event))
+  state.each_entry(folder, entry => replay.step(entry.event))
   replay.finish(state.engine)
   report.passed_audit(state.engine.cases)
 }

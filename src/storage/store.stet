@@ -1,5 +1,8 @@
 // Keeps a shop's history in a folder. Every event is in a write-ahead log, and synced, before it's
 // applied, and opening the store applies the logged events again.
+//
+// Checkpoints keep the log short, but they discard its records, and an auditor needs every one. So
+// each checkpoint holds the entries that haven't yet been moved to an archive, beside the tables.
 pub module
 
 import bytes { Bytes }
@@ -7,13 +10,22 @@ import error
 import io
 import engine/engine { Engine, Event }
 import server/wal
+import ./archive
 
 const log_name = "log"
 
+// Every command reads the whole log, so it's checkpointed and archived after about this much.
+const batch_bytes = 256 << 10
+
 pub data Entry { at: Moment, event: Event }
 
+pub Entry is Bytes
+
 // What the log holds.
-type Record = entry(Entry)
+type Record =
+  | entry(Entry)
+  | archived(name: Text)  // The recent entries are now in this archive.
+  | checkpoint(State)
 
 Record is Bytes { is_saved = true }
 
@@ -21,7 +33,18 @@ Record is Bytes { is_saved = true }
 pub data NoShop {}
 
 // All that replaying the log gives.
-pub type State { pub readonly engine: Engine = Engine.new(), recent: List<Entry> = [] }
+pub type State {
+  pub readonly engine: Engine = Engine.new(),
+  archives: List<Text> = [],  // The history is these files' entries, and then the recent ones.
+  recent: List<Entry> = [],
+}
+
+State is Bytes
+
+// Whatever is logged or checkpointed reads back the same, to the last bit of every probability.
+claim every record: Record {
+  bytes.is_copy(bytes.try_decode<Record>(bytes.encode(record)), record)
+}
 
 fn State.apply(edit self, take record: Record) {
   match take record {
@@ -29,6 +52,11 @@ fn State.apply(edit self, take record: Record) {
       @engine.apply(entry.event)
       @recent.push(entry)
     }
+    :archived(name) => {
+      @archives.push(name)
+      @recent.clear()
+    }
+    :checkpoint(state) => self = state
   }
 }
 
@@ -38,8 +66,13 @@ fn State.replay(edit self, saved: [u8]) -> Bool {
   true
 }
 
-// Calls `visit` with every entry that was ever recorded, the oldest first.
-pub fn State.each_entry<E>(self, visit: fn(Entry) fails E) {
+// Calls `visit` with every entry that was ever recorded, the oldest first. It needs no lock, since
+// archives never change.
+pub fn State.each_entry<E>(self, folder: Path, visit: fn(Entry) fails E) {
+  for name in @archives {
+    for entry in archive.load(folder, name) { visit(entry) }
+  }
+
   for entry in @recent { visit(entry) }
 }
 
@@ -71,7 +104,13 @@ fn require_log(folder: Path) {
 }
 
 // A store that's open for changes. Other runs wait until it's dropped.
-pub type Store { log: wal.BlockingLog, lock: io.Lock, pub readonly state: State }
+pub type Store {
+  folder: Path,
+  log: wal.BlockingLog,
+  lock: io.Lock,
+  max_recent_bytes: Int,
+  pub readonly state: State,
+}
 
 pub fn open(folder: Path) -> Store {
   require_log(folder)
@@ -80,18 +119,19 @@ pub fn open(folder: Path) -> Store {
   store
 }
 
-pub fn open_or_create(folder: Path) -> Store {
+pub fn open_or_create(folder: Path, batch_size: Int = batch_bytes) -> Store {
   io.make_folders(folder)
   lock = io.lock("{folder}/")
   var state = State {}
-  log = wal.open_blocking(folder, log_name, saved => state.replay(saved))
+  var log = wal.open_blocking(folder, log_name, saved => state.replay(saved))
+  log.set_checkpoint_size(batch_size)
 
   // Otherwise a repeated command could report an event as recorded that a power cut would undo.
   if not log.is_ok() {
     fail error.other("the log can't be made safe after a crash. Is the disk full?")
   }
 
-  Store { log, lock, state }
+  Store { folder, log, lock, max_recent_bytes: batch_size, state }
 }
 
 // Makes the event durable, and then applies it. An event that's refused isn't logged, and nor is
@@ -103,7 +143,17 @@ pub fn Store.record(edit self, event: Event) {
 
   if @state.engine.is_repeat(event) { return }
   if @state.engine.refusal(event) is some(reason) { fail reason }
-  record: Record = :entry(Entry { at: Clock.now(), event })
+
+  // This comes first, so that if it fails, the event hasn't been recorded.
+  if bytes.encode(@state.recent).size >= @max_recent_bytes {
+    @write(:archived(archive.save(@folder, @state.archives.size + 1, @state.recent)))
+  }
+
+  @write(:entry(Entry { at: Clock.now(), event }))
+  @log.checkpoint_if_due(put => put(bytes.encode(Record.checkpoint(@state))))
+}
+
+fn Store.write(edit self, take record: Record) {
   @log.append(bytes.encode(record))
   @state.apply(record)
 }

@@ -1,11 +1,12 @@
 import system { FakeDisk }
+import engine/audit { Replay }
 import engine/samples { arrival, description }
 
 with Fs, Disk, FileInfo, FileControl = FakeDisk.new()
 
 fn events(state: State) -> List<Event> {
   var found = List<Event>()
-  state.each_entry(entry => found.push(entry.event))
+  state.each_entry("shop", entry => found.push(entry.event))
   found
 }
 
@@ -46,4 +47,83 @@ test "a log with a record that can't be applied is reported as damaged" {
   _ = take store
 
   expect read("shop") fails error.Error { cause: :damaged, .. }
+}
+
+// Records enough in small batches for several archives and checkpoints, and returns the events.
+fn record_a_long_history() -> List<Event> {
+  var store = open_or_create("shop", batch_size: 500), recorded: List<Event> = [description()]
+  store.record(description())
+  for number in 1..=30 {
+    for event in [arrival(store.state.engine, ["A"]), :confirmed(number, "turbo")] {
+      store.record(event)
+      recorded.push(event)
+    }
+  }
+
+  recorded
+}
+
+test "checkpoints shorten the log, and lose none of the history" {
+  recorded = record_a_long_history()
+  var logged = List<Record>()
+  wal.read("shop", log_name, saved => {
+    logged.push(bytes.try_decode<Record>(saved) else return false)
+    true
+  })
+
+  expect logged[0] is :checkpoint(_) and logged.size < 30
+  expect read("shop").archives.size > 2
+  expect events(read("shop")) == recorded
+}
+
+test "a damaged or missing archive is reported, and the shop can still work" {
+  _ = record_a_long_history()
+  path: Path = "shop/history/{read("shop").archives[1]}"
+  var contents = io.read(path)
+  contents[contents.size - 1] ^= 1
+  io.save(path, contents)
+  expect events(read("shop")) fails error.Error { .. }
+
+  io.remove(path)
+  expect events(read("shop")) fails io.Error { reason: :missing, .. }
+
+  var store = open("shop")
+  store.record(arrival(store.state.engine, ["B"]))
+}
+
+type Code = a | b | c
+type Repair = valve | turbo
+type Step = arrive(truck: u8, codes: List<Code>) | confirm(u8, Repair) | withdraw(u8) | restart
+
+fn event_for(step: Step, shop: Engine) -> Event? {
+  match step {
+    :arrive(truck, codes) =>
+      :opened(shop.diagnose("T{truck}", Set.of(codes.map(code => code.name.upper_ascii()))))
+    :confirm(pick, repair) => :confirmed(Int(pick) % (shop.cases.size + 1), repair.name)
+    :withdraw(pick) => :withdrawn(Int(pick) % (shop.cases.size + 1))
+    :restart => none
+  }
+}
+
+test "restarts don't change a bit of any ranking or count" (steps: List<Step>, batch_size: u8) {
+  var never_stopped = Engine.new(), store = open_or_create("shop", Int(batch_size) * 4)
+  never_stopped.apply(description())
+  store.record(description())
+  for step in steps {
+    if event_for(step, never_stopped) is some(event) {
+      if never_stopped.refusal(event) is not none or never_stopped.is_repeat(event) { continue }
+      never_stopped.apply(event)
+      store.record(event_for(step, store.state.engine) else panic("it's the same step"))
+    } else {
+      _ = take store
+      Disk.restart(0)
+      store = open_or_create("shop", Int(batch_size) * 4)
+    }
+
+    expect store.state.engine.is_identical(never_stopped)
+  }
+
+  var replay = Replay.new()
+  store.state.each_entry("shop", entry => replay.step(entry.event))
+  replay.finish(never_stopped)
 }
