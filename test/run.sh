@@ -1,7 +1,57 @@
 #!/bin/sh
-# Tries the built program, $PROGRAM, on a real disk. It runs in an empty folder.
+# Tries the built program, $PROGRAM, on a real disk, with a large network, several technicians at
+# once, and commands that are killed. It runs in an empty folder.
 set -eu
 
-printf 'valve 18 A=14\nturbo 8 A=4 B=7\n' > parts
+# 500 parts share 200 codes, so the rankings are long enough to need archives and checkpoints.
+awk 'BEGIN {
+  for (part = 0; part < 500; part++) {
+    line = "part-" part " " (10 + part % 40)
+    for (i = 0; i < 10; i++) line = line " P" ((part * 7 + i * 13) % 200) "=" i
+    print line
+  }
+}' > parts
 "$PROGRAM" describe parts
-"$PROGRAM" tables | grep -q '^valve  *18$'
+
+technician() {
+  for visit in $(seq 60); do
+    report="report-$1-$visit"
+    "$PROGRAM" open --truck "T$1-$visit" "P$visit" "P$((visit + 13))" "P$((visit + $1 + 90))" > "$report"
+    "$PROGRAM" confirm "$(case_number "$report")" part-0 > /dev/null
+  done
+}
+
+case_number() { sed -n '1s/^case \([0-9]*\):.*/\1/p' "$1"; }
+
+jobs=
+for name in 1 2 3 4; do
+  technician "$name" &
+  jobs="$jobs $!"
+done
+for job in $jobs; do wait "$job"; done
+
+# Each of the 240 repairs was counted once, on top of the part's 10 starting failures.
+"$PROGRAM" tables > tables
+grep -q '^part-0  *250$' tables
+"$PROGRAM" audit > audit
+grep -q '^cases: 240 confirmed, 0 withdrawn, 0 open$' audit
+[ -n "$(ls data/history)" ]
+
+# A command that's killed at any moment can be run again, and still counts once.
+for delay in $(seq 30); do
+  timeout -s KILL "0.0$(printf %02d "$delay")" "$PROGRAM" open --truck K P1 P2 > /dev/null 2>&1 || true
+  "$PROGRAM" open --truck K P1 P2 > killed
+  timeout -s KILL "0.0$(printf %02d "$delay")" "$PROGRAM" confirm "$(case_number killed)" part-0 > /dev/null 2>&1 || true
+  "$PROGRAM" confirm "$(case_number killed)" part-0 > /dev/null
+done
+
+"$PROGRAM" tables > tables
+grep -q '^part-0  *280$' tables
+"$PROGRAM" audit > audit
+grep -q '^cases: 270 confirmed, 0 withdrawn, 0 open$' audit
+
+# A replay prints just what the technician was shown.
+for report in report-1-1 report-2-30 report-4-60; do
+  "$PROGRAM" explain "$(case_number "$report")" > explained
+  head -n "$(wc -l < "$report")" explained | diff "$report" -
+done
