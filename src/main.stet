@@ -98,9 +98,11 @@ fn explain(folder: Path, number: Int) -> Text {
   var replay = Replay.new(), explanation: Text? = none
   state.each_entry(folder, entry => {
     if explanation is not none { return }
-    replay.step(entry.event)
-    if entry.event is :opened(visit) and replay.engine.cases.size == number {
+    if entry.event is :opened(visit) and replay.engine.cases.size + 1 == number {
+      replay.step(entry.event)
       explanation = report.explanation(number, visit, replay.engine.tables)
+    } else {
+      replay.step_unchecked(entry.event)
     }
   })
 

@@ -24,6 +24,12 @@ pub fn Replay.step(edit self, event: Event) fails Mismatch {
     fail Mismatch.ranking(@engine.cases.size + 1)
   }
 
+  @step_unchecked(event)
+}
+
+// Like `step`, but much quicker, since it takes a recorded ranking on trust. No count depends on
+// one.
+pub fn Replay.step_unchecked(edit self, event: Event) fails Mismatch {
   @engine.apply(event) catch reason { fail Mismatch.impossible_event(reason) }
 }
 

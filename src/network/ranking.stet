@@ -21,9 +21,9 @@ pub data Factor { reason: Reason, value: F64 }
 
 pub type Reason =
   | prior(failures: Int)
-  | active(code: Text, link: Link)
-  | inactive(code: Text, link: Link)
-  | stray(code: Text)
+  | active(code: Str, link: Link)
+  | inactive(code: Str, link: Link)
+  | stray(code: Str)
 
 // These two add up to 1. They follow Laplace's rule of succession, which adds two imagined failures
 // so that no rate is certain. A listed code is lit in one of those, and any other code in neither.
