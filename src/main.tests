@@ -233,3 +233,27 @@ test "whatever fails, the first description is kept whole or not at all" with sc
 test "two first descriptions at once are both kept" with scenarios {
   with_no_shop(() => check_concurrent("describe parts", "describe more", reads: ["tables"]))
 }
+
+// Stands for someone who records a ranking that the tables didn't give.
+fn forge_a_case(_program: Str) -> u8 {
+  var shop = store.open("data") catch _ { return 1 }
+  var visit = shop.state.engine.diagnose("T9", Set.of(["A"]))
+  visit.ranking.reverse()
+  shop.record(:opened(visit)) catch _ { return 1 }
+  0
+}
+
+test "an audit names the case whose ranking can't be reproduced" with scenarios {
+  scenarios.run(
+    main,
+    autostart: false,
+    files: [("parts", parts_file)],
+    other_programs: forge_a_case,
+    () => {
+      expect run_command("describe parts").exit_code == 0
+      expect run_command("", program: "forger").exit_code == 0
+      expect run_command(each("audit", "explain 1"))
+        == complaint(5, "the replay doesn't give the ranking that was recorded for case 1")
+    },
+  )
+}
