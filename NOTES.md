@@ -18,3 +18,20 @@
 6. Whatever was reported as recorded survives a crash, and a crash never records half of a change.
 7. After a repair is confirmed, the next truck with the same codes never finds that part less
    likely, apart from rounding in the last digit.
+
+## Other rules that a user would notice
+- Codes are folded to upper case and parts to lower case (ASCII only). Each is one word, with no
+  comma, `=` or `#`. A truck's name is any printable text, and is compared exactly.
+- The order of a case's codes doesn't matter, and a code that's entered twice counts once.
+- A code that no part is known to raise is accepted with a note, even if that leaves no candidates.
+- Any described part can be confirmed, whether or not the ranking listed it.
+- Causes that tie are listed in the order in which their parts were described.
+- A later description can add parts. If it changes a line that was already described, all of it is
+  refused. A part can't be removed, and gains a code only from a confirmed repair.
+- A starting count is at most 10^15, so that counts stay exact in the arithmetic.
+- Opening a truck's open case again, with the same codes, prints its first ranking, even if the
+  tables have learned since. Other codes open another case.
+- Only `describe` creates a shop's folder.
+- A damaged or missing archive stops `history`, `explain` and `audit`, but not the daily commands.
+- Damage to the log stops every command, unless it's to the very last record. That looks like a write
+  that a crash cut short, so the record is dropped.

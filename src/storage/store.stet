@@ -107,7 +107,7 @@ fn require_log(folder: Path) {
 pub type Store {
   folder: Path,
   log: wal.BlockingLog,
-  lock: io.Lock,
+  lock: io.Lock,  // This comes after the log, so that it's released only once the log is closed.
   max_recent_bytes: Int,
   pub readonly state: State,
 }
