@@ -33,5 +33,5 @@
   tables have learned since. Other codes open another case.
 - Only `describe` creates a shop's folder.
 - A damaged or missing archive stops `history`, `explain` and `audit`, but not the daily commands.
-- Damage to the log stops every command, unless it's to the very last record. That looks like a write
-  that a crash cut short, so the record is dropped.
+- Damage to the log stops every command. But a log that has lost its end, as in a partial copy, looks
+  like a write that a crash cut short, so it opens without those records.
