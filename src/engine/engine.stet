@@ -29,6 +29,8 @@ pub type Engine {
   descriptions: Map<Text, Part> = Map(),  // Each part's row as it was before it learned anything.
   pub readonly cases: List<Case> = [],    // Cases are numbered from 1.
 }
+  claim every name, _ in @descriptions { @tables.parts.has(name) }
+  claim every name, _ in @tables.parts { @descriptions.has(name) }
   claim every method { tables.no_count_shrinks(old @tables, @tables) }
 
   // No case is lost, and one that has ended never changes again.
@@ -109,13 +111,21 @@ pub fn Engine.refusal(self, event: Event) -> Refusal? {
 pub fn Engine.apply(edit self, event: Event) fails Refusal {
   claim if fails { identical(self, old self) }
   claim if succeeds {
-    is_learned(event, old self, self) and is_tracked(event, old @cases, @cases)
+    is_learned(event, old self, self)
+      and is_tracked(event, old @cases, @cases)
+      and is_remembered(event, old @descriptions, @descriptions)
   }
 
   // An open case can always be withdrawn, or confirmed with any described part. No other case can.
   claim if event is :withdrawn(number) { succeeds == is_open(old @cases, number) }
   claim if event is :confirmed(number, part) {
     succeeds == (is_open(old @cases, number) and (old @tables).parts.has(part))
+  }
+
+  // A truck is never turned away, and a description only if it differs from an earlier one.
+  claim if event is :opened(_) { succeeds }
+  claim if event is :described(parts) {
+    succeeds == every name, part in parts { ((old @descriptions).get(name) else part) == part }
   }
 
   if @refusal(event) is some(reason) { fail reason }
@@ -138,12 +148,11 @@ spec fn is_open(cases: [Case], number: Int) -> Bool {
   1 <= number <= cases.size and cases[number - 1] is :open(_)
 }
 
-// Only a confirmed repair changes a part's counts, and it counts the codes of its own case.
+// Only a description adds parts. Only a confirmed repair changes a part's counts, and it counts the
+// codes of its own case.
 spec fn is_learned(event: Event, before: Engine, after: Engine) -> Bool {
   match event {
-    :described(_) => every name, row in before.tables.parts {
-      identical(after.tables.parts.get(name), some(row))
-    }
+    :described(parts) => tables.has_parts_added(before.tables, after.tables, parts)
     :opened(_) | :withdrawn(_) => identical(after.tables, before.tables)
     :confirmed(number, part) => 1 <= number <= before.cases.size
       and before.cases[number - 1] is :open(visit)
@@ -160,5 +169,16 @@ spec fn is_tracked(event: Event, before: [Case], after: [Case]) -> Bool {
       and identical(after, before.with_item_at(number - 1, :confirmed(part)))
     :withdrawn(number) =>
       is_open(before, number) and identical(after, before.with_item_at(number - 1, :withdrawn))
+  }
+}
+
+// Only a description changes what's remembered of the descriptions, and only for its own parts.
+spec fn is_remembered(event: Event, before: Map<Text, Part>, after: Map<Text, Part>) -> Bool {
+  if event is :described(parts) {
+    every name: Text {
+      identical(after.get(name), parts.get(name) else before.get(name))
+    }
+  } else {
+    identical(after, before)
   }
 }

@@ -78,13 +78,19 @@ pub spec fn has_one_more_repair(
     }
 }
 
+// Says that the parts of `before` keep their rows, that each new one of `added` has just the row
+// that it was given, and that there's no other part.
+pub spec fn has_parts_added(before: Tables, after: Tables, added: Map<Text, Part>) -> Bool {
+  every name: Text {
+    identical(after.parts.get(name), before.parts.get(name) else added.get(name))
+  }
+}
+
 pub fn Tables.new() -> Tables { Tables {} }
 
 // Adds the rows of new parts. A part that's here already keeps the row that it has.
 pub fn Tables.add_parts(edit self, parts: Map<Text, Part>) {
-  claim every name: Text {
-    identical(@parts.get(name), (old @parts).get(name) else parts.get(name))
-  }
+  claim has_parts_added(old self, self, parts)
 
   for name, part in parts {
     if not @parts.has(name) { @parts[name] = part }
