@@ -60,6 +60,18 @@ pub fn Engine.diagnose(self, truck: Str, codes: Set<Text>) -> Visit {
 // Returns true if just what the event asks for has been done already. That lets someone who doesn't
 // know whether a command got through, as after a crash, safely run it again.
 pub fn Engine.is_repeat(self, event: Event) -> Bool {
+  claim result == @shows_done(event)
+
+  // Nobody is told that a part was added while it's missing from the tables, or that a case has
+  // ended while it's open.
+  claim if result and event is :described(parts) {
+    every name, _ in parts { @tables.parts.has(name) }
+  }
+
+  claim if result and event is :confirmed(number, _) | :withdrawn(number) {
+    1 <= number <= @cases.size and not is_open(@cases, number)
+  }
+
   match event {
     :described(parts) => parts.all((name, part) => @descriptions.get(name) == part)
     :opened(visit) => @find_open(visit.truck, visit.codes) is not none
@@ -68,8 +80,32 @@ pub fn Engine.is_repeat(self, event: Event) -> Bool {
   }
 }
 
+// Says that all that the event asks for is in the engine.
+pub spec fn Engine.shows_done(self, event: Event) -> Bool {
+  match event {
+    :described(parts) => every name, part in parts {
+      @descriptions.get(name) is some(first) and first == part
+    }
+    :opened(visit) => any case in @cases { is_open_for(case, visit.truck, visit.codes) }
+    :confirmed(number, part) =>
+      1 <= number <= @cases.size and @cases[number - 1] is :confirmed(found) and found == part
+    :withdrawn(number) => 1 <= number <= @cases.size and @cases[number - 1] is :withdrawn
+  }
+}
+
+spec fn is_open_for(case: Case, truck: Str, codes: Set<Text>) -> Bool {
+  case is :open(visit) and visit.truck == truck and visit.codes == codes
+}
+
 // Returns the number of this truck's open case for just these codes, and its visit.
 pub fn Engine.find_open(self, truck: Str, codes: Set<Text>) -> (Int, Visit)? {
+  claim (result is not none) == any case in @cases { is_open_for(case, truck, codes) }
+  claim if result is some((number, visit)) {
+    1 <= number <= @cases.size
+      and is_open_for(@cases[number - 1], truck, codes)
+      and identical(@cases[number - 1], :open(visit))
+  }
+
   for at, case in @cases {
     if case is :open(visit) and visit.truck == truck and visit.codes == codes {
       return (at + 1, visit)
@@ -110,6 +146,7 @@ pub fn Engine.refusal(self, event: Event) -> Refusal? {
 
 pub fn Engine.apply(edit self, event: Event) fails Refusal {
   claim if fails { identical(self, old self) }
+  claim if succeeds { @shows_done(event) }
   claim if succeeds {
     is_learned(event, old self, self)
       and is_tracked(event, old @cases, @cases)

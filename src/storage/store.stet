@@ -137,8 +137,9 @@ pub fn open_or_create(folder: Path, batch_size: Int = batch_bytes) -> Store {
 // Makes the event durable, and then applies it. An event that's refused isn't logged, and nor is
 // one that only repeats what's been done.
 pub fn Store.record(edit self, event: Event) {
+  claim if succeeds { @state.engine.shows_done(event) }
   claim if succeeds {
-    (old @state).engine.is_repeat(event) or wal.BlockingLog.append returned _
+    (old @state).engine.shows_done(event) or wal.BlockingLog.append returned _
   }
 
   if @state.engine.is_repeat(event) { return }
