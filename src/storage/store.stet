@@ -12,6 +12,8 @@ import engine/engine { Engine, Event }
 import server/wal
 import ./archive
 
+part proofs/store
+
 const log_name = "log"
 
 // Every command reads the whole log, so it's checkpointed and archived after about this much.
@@ -47,6 +49,9 @@ claim every record: Record {
 }
 
 fn State.apply(edit self, take record: Record) {
+  // Replaying a checkpoint gives the state that it holds, whatever came before it.
+  claim if old record is :checkpoint(state) { succeeds and identical(self, state) }
+
   match take record {
     :entry(entry) => {
       @engine.apply(entry.event)
@@ -60,10 +65,45 @@ fn State.apply(edit self, take record: Record) {
   }
 }
 
+// Returns the state that the record leads to, or none if it can't follow this one. It's for claims.
+fn State.after(self, record: Record) -> State? {
+  var next = copy self
+  next.apply(record) catch _ { return none }
+  next
+}
+
+spec fn replayed(start: State, records: [Record]) -> State? {
+  last = records.last() else return start
+  (try replayed(start, records[..records.size - 1])).after(last)
+}
+
+spec fn events_in(records: [Record]) -> [Event] {
+  records.flat_map(record => if record is :entry(entry) { [entry.event] } else { [] })
+}
+
 // Returns false if the record can't be read, or couldn't have followed the ones before it.
 fn State.replay(edit self, saved: [u8]) -> Bool {
-  @apply(bytes.try_decode<Record>(saved) else return false) catch engine.Refusal(_) { return false }
+  claim every record: Record {
+    if bytes.spells(saved, record) {
+      identical((old self).after(record), if result { some(self) } else { none })
+    }
+  }
+
+  decoded = bytes.try_decode<Record>(saved) else return false
+  prove every record: Record {
+    if bytes.spells(saved, record) { identical(decoded, record) }
+  } by {
+    record_copy_is_identical(decoded, record)
+  }
+
+  @apply(decoded) catch engine.Refusal(_) { return false }
   true
+}
+
+fn State.checkpoint(self) -> List<u8> {
+  claim bytes.spells(result, Record.checkpoint(self))
+
+  bytes.encode(Record.checkpoint(self))
 }
 
 // Calls `visit` with every entry that was ever recorded, the oldest first. It needs no lock, since
@@ -110,7 +150,14 @@ pub type Store {
   lock: io.Lock,  // This comes after the log, so that it's released only once the log is closed.
   max_recent_bytes: Int,
   pub readonly state: State,
+  opened: ProofOnly<State>,                          // What the log gave when it was opened.
+  logged: ProofOnly<List<Record>> = proof_only([]),  // What has been appended to it since.
 }
+  // A restart can replay every record that was logged, and that gives the very state that's in use.
+  claim identical(replayed(@opened, @logged), some(@state))
+
+claim never uses wal.BlockingLog.append except [Store.write]
+claim never uses wal.BlockingLog.checkpoint_if_due except [Store.checkpoint_if_due]
 
 pub fn open(folder: Path) -> Store {
   require_log(folder)
@@ -131,7 +178,7 @@ pub fn open_or_create(folder: Path, batch_size: Int = batch_bytes) -> Store {
     fail error.other("the log can't be made safe after a crash. Is the disk full?")
   }
 
-  Store { folder, log, lock, max_recent_bytes: batch_size, state }
+  Store { folder, log, lock, max_recent_bytes: batch_size, opened: proof_only(state), state }
 }
 
 // Makes the event durable, and then applies it. An event that's refused isn't logged, and nor is
@@ -139,8 +186,18 @@ pub fn open_or_create(folder: Path, batch_size: Int = batch_bytes) -> Store {
 pub fn Store.record(edit self, event: Event) {
   claim if succeeds { @state.engine.shows_done(event) }
   claim if succeeds {
-    (old @state).engine.shows_done(event) or wal.BlockingLog.append returned _
+    wal.BlockingLog.append.calls.size == @logged.size - old @logged.size
   }
+
+  // Just this event is logged, once. If it's a repeat, or the call fails, none is.
+  spec is_new = not (old @state).engine.shows_done(event)
+  claim identical(
+    events_in(@logged),
+    events_in(old @logged) + if succeeds and is_new { [event] } else { [] },
+  )
+
+  claim if fails or not is_new { identical(@state.engine, (old @state).engine) }
+  claim (fails engine.Refusal) == (is_new and (old @state).engine.refusal(event) is not none)
 
   if @state.engine.is_repeat(event) { return }
   if @state.engine.refusal(event) is some(reason) { fail reason }
@@ -151,10 +208,26 @@ pub fn Store.record(edit self, event: Event) {
   }
 
   @write(:entry(Entry { at: Clock.now(), event }))
-  @log.checkpoint_if_due(put => put(bytes.encode(Record.checkpoint(@state))))
+  @checkpoint_if_due()
+}
+
+fn Store.checkpoint_if_due(edit self) {
+  claim before State.checkpoint(state) { identical(state, old @state) }
+
+  @log.checkpoint_if_due(put => put(@state.checkpoint()))
 }
 
 fn Store.write(edit self, take record: Record) {
+  // A record that can't be applied would stop the shop from ever opening again.
+  proved require if record is :entry(entry) { @state.engine.refusal(entry.event) is none }
+
+  // `logged` is what the log really accepted.
+  claim wal.BlockingLog.append.calls.size == 1
+  claim before wal.BlockingLog.append(_, saved) { bytes.spells(saved, old record) }
+  claim succeeds == (wal.BlockingLog.append returned _)
+  claim identical(@logged, old @logged + if succeeds { [old record] } else { [] })
+
   @log.append(bytes.encode(record))
+  @logged = proof_only(@logged + [record])
   @state.apply(record)
 }
