@@ -181,6 +181,13 @@ pub fn Engine.apply(edit self, event: Event) fails Refusal {
   }
 }
 
+// Returns the engine that the event leads to, or none if it's refused. It's for claims.
+pub fn Engine.after(self, event: Event) -> Engine? {
+  var next = copy self
+  next.apply(event) catch _ { return none }
+  next
+}
+
 spec fn is_open(cases: [Case], number: Int) -> Bool {
   1 <= number <= cases.size and cases[number - 1] is :open(_)
 }

@@ -14,8 +14,18 @@ Archive is Bytes { is_saved = true }
 // replaced by a different one, even if an old copy of the log is restored.
 fn checksum(contents: [u8]) -> Text { codec.hex(sha256.sha256(contents)) }
 
+spec fn holds(contents: [u8], entries: [Entry]) -> Bool {
+  bytes.spells(contents, Archive { entries })
+}
+
 // Saves the entries durably as the archive at this position in the history, and returns its name.
 internal fn save(folder: Path, position: Int, entries: [Entry]) -> Text {
+  claim if succeeds {
+    any io.save(_, saved, _) returned _ {
+      holds(saved, entries) and result.ends_with(checksum(saved))
+    }
+  }
+
   contents = bytes.encode(Archive { entries: copy entries })
   name = "{position.zero_pad(6)}-{checksum(contents)}"
   io.make_folders("{folder}/history")
@@ -24,9 +34,26 @@ internal fn save(folder: Path, position: Int, entries: [Entry]) -> Text {
 }
 
 internal fn load(folder: Path, name: Str) -> List<Entry> {
+  claim if succeeds {
+    any io.read(_, _) returned saved {
+      name.ends_with(checksum(saved)) and every entries: List<Entry> {
+        if holds(saved, entries) { identical(result, entries) }
+      }
+    }
+  }
+
   contents = io.read("{folder}/history/{name}")
   if not name.ends_with(checksum(contents)) { fail error.other("history/{name} is damaged") }
   archive = bytes.try_decode<Archive>(contents)
     else fail error.other("history/{name} has an unknown format")
+  prove every entries: List<Entry> {
+    if holds(contents, entries) { identical(archive.entries, entries) }
+  } by {
+    maps_go_by_entries()
+    prove every i in 0..entries.size { identical(archive.entries[i], entries[i]) } by {
+      store.entry_copy_is_identical(archive.entries[i], entries[i])
+    }
+  }
+
   take archive.entries
 }

@@ -49,6 +49,20 @@ claim every record: Record {
 }
 
 fn State.apply(edit self, take record: Record) {
+  // An entry changes the engine only by its event, and joins the end of the history.
+  claim if succeeds and old record is :entry(entry) {
+    identical((old @engine).after(entry.event), some(@engine))
+      and identical(@recent, old @recent + [entry])
+      and @archives == old @archives
+  }
+
+  claim if old record is :archived(name) {
+    succeeds
+      and identical(@engine, old @engine)
+      and @recent.is_empty()
+      and @archives == old @archives + [name]
+  }
+
   // Replaying a checkpoint gives the state that it holds, whatever came before it.
   claim if old record is :checkpoint(state) { succeeds and identical(self, state) }
 
@@ -157,6 +171,7 @@ pub type Store {
   claim identical(replayed(@opened, @logged), some(@state))
 
 claim never uses wal.BlockingLog.append except [Store.write]
+claim never uses Store.write except [Store.record]
 claim never uses wal.BlockingLog.checkpoint_if_due except [Store.checkpoint_if_due]
 
 pub fn open(folder: Path) -> Store {
@@ -198,6 +213,19 @@ pub fn Store.record(edit self, event: Event) {
 
   claim if fails or not is_new { identical(@state.engine, (old @state).engine) }
   claim (fails engine.Refusal) == (is_new and (old @state).engine.refusal(event) is not none)
+
+  // The recent entries are let go only once just those have been saved, under the name that's
+  // logged.
+  claim before Store.write(_, record) {
+    match record {
+      :archived(name) => last archive.save(_, _, entries) returned saved
+        and saved == name
+        and identical(entries, (old @state).recent)
+        and Store.write never called
+      :entry(_) => true
+      :checkpoint(_) => false
+    }
+  }
 
   if @state.engine.is_repeat(event) { return }
   if @state.engine.refusal(event) is some(reason) { fail reason }

@@ -2,7 +2,7 @@
 // see. These lemmas follow that through each level of a record.
 part of store
 
-proof fn entry_copy_is_identical(a: Entry, b: Entry) {
+internal proof fn entry_copy_is_identical(a: Entry, b: Entry) {
   require bytes.is_copy(some(a), b)
   claim identical(a, b)
 
