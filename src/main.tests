@@ -234,7 +234,8 @@ test "two first descriptions at once are both kept" with scenarios {
   with_no_shop(() => check_concurrent("describe parts", "describe more", reads: ["tables"]))
 }
 
-// Stands for someone who records a ranking that the tables didn't give.
+// Stands for someone who records a ranking that the tables didn't give. The real program is proved
+// never to do that.
 fn forge_a_case(_program: Str) -> u8 {
   var shop = store.open("data") catch _ { return 1 }
   var visit = shop.state.engine.diagnose("T9", Set.of(["A"]))

@@ -15,9 +15,8 @@ pub fn Replay.new() -> Replay { Replay {} }
 
 // Applies the history's next event. If it opens a case, the ranking is first worked out again.
 pub fn Replay.step(edit self, event: Event) fails Mismatch {
-  claim if succeeds and event is :opened(visit) {
-    has_same_bits(visit.ranking, ranking.rank((old @engine).tables, visit.codes))
-  }
+  claim succeeds == ((old @engine).gave_ranking(event) and (old @engine).refusal(event) is none)
+  claim if succeeds { identical((old @engine).after(event), some(@engine)) }
 
   if event is :opened(visit)
       and not has_same_bits(visit.ranking, ranking.rank(@engine.tables, visit.codes)) {
@@ -30,15 +29,28 @@ pub fn Replay.step(edit self, event: Event) fails Mismatch {
 // Like `step`, but much quicker, since it takes a recorded ranking on trust. No count depends on
 // one.
 pub fn Replay.step_unchecked(edit self, event: Event) fails Mismatch {
+  claim identical((old @engine).after(event), if succeeds { some(@engine) } else { none })
+
   @engine.apply(event) catch reason { fail Mismatch.impossible_event(reason) }
+}
+
+// The engine that an audit of these events ends with, or none if it finds a mismatch.
+pub spec fn audited(start: Engine, events: [Event]) -> Engine? {
+  last = events.last() else return start
+  before = try audited(start, events[..events.size - 1])
+  if before.gave_ranking(last) { before.after(last) } else { none }
 }
 
 // Checks the engine that's in use, once the whole history has been replayed.
 pub fn Replay.finish(self, in_use: Engine) fails Mismatch {
+  claim succeeds == @engine.is_identical(in_use)
+
   if not @engine.is_identical(in_use) { fail Mismatch.state }
 }
 
 fn has_same_bits(a: [Cause], b: [Cause]) -> Bool {
+  claim result == identical(a, b)
+
   a.size == b.size and every i in 0..a.size {
     a[i].part == b[i].part and a[i].probability.bits() == b[i].probability.bits()
   }

@@ -45,7 +45,28 @@ pub fn Engine.new() -> Engine { Engine {} }
 
 // This is stricter than `==`, which would ignore the order of a Map, on which rankings depend.
 pub fn Engine.is_identical(self, other: Engine) -> Bool {
+  claim if identical(self, other) { result }
+
+  // The condition only supposes that there's enough memory to read an engine back.
+  claim if result and bytes.try_decode<Engine>(bytes.encode(self)) returns _ {
+    identical(self, other)
+  }
+
+  proof if bytes.encode(self) == bytes.encode(other)
+      and bytes.try_decode<Engine>(bytes.encode(self)) is some(decoded) {
+    copy_is_identical(decoded, self)
+    copy_is_identical(decoded, other)
+  }
+
   bytes.encode(self) == bytes.encode(other)
+}
+
+// An engine that's read back differs only in its Maps' hash tables, which no code can see.
+pub proof fn copy_is_identical(a: Engine, b: Engine) {
+  require bytes.is_copy(some(a), b)
+  claim identical(a, b)
+
+  maps_go_by_entries()
 }
 
 pub fn Engine.case(self, number: Int) -> read Case? {
@@ -54,8 +75,24 @@ pub fn Engine.case(self, number: Int) -> read Case? {
 
 // Ranks these codes by the tables as they are now.
 pub fn Engine.diagnose(self, truck: Str, codes: Set<Text>) -> Visit {
+  claim result.truck == truck and identical(result.codes, codes)
+  claim @gave_ranking(:opened(result))
+
   Visit { truck, codes, ranking: ranking.rank(@tables, codes) }
 }
+
+// Says that if the event opens a case, its ranking is the one that the tables give, to the last
+// bit.
+pub spec fn Engine.gave_ranking(self, event: Event) -> Bool {
+  if event is :opened(visit) {
+    identical(@ranking_for(visit.codes), some(visit.ranking))
+  } else {
+    true
+  }
+}
+
+// This is for claims, to which it's none if `rank` doesn't return.
+fn Engine.ranking_for(self, codes: Set<Text>) -> List<Cause>? { ranking.rank(@tables, codes) }
 
 // Returns true if just what the event asks for has been done already. That lets someone who doesn't
 // know whether a command got through, as after a crash, safely run it again.

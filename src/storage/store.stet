@@ -8,6 +8,7 @@ pub module
 import bytes { Bytes }
 import error
 import io
+import engine/audit
 import engine/engine { Engine, Event }
 import server/wal
 import ./archive
@@ -170,6 +171,9 @@ pub type Store {
   // A restart can replay every record that was logged, and that gives the very state that's in use.
   claim identical(replayed(@opened, @logged), some(@state))
 
+  // An audit passes all that was logged, and ends with the very tables and cases that are in use.
+  claim identical(audit.audited(@opened.engine, events_in(@logged)), some(@state.engine))
+
 claim never uses wal.BlockingLog.append except [Store.write]
 claim never uses Store.write except [Store.record]
 claim never uses wal.BlockingLog.checkpoint_if_due except [Store.checkpoint_if_due]
@@ -199,6 +203,8 @@ pub fn open_or_create(folder: Path, batch_size: Int = batch_bytes) -> Store {
 // Makes the event durable, and then applies it. An event that's refused isn't logged, and nor is
 // one that only repeats what's been done.
 pub fn Store.record(edit self, event: Event) {
+  proved require @state.engine.gave_ranking(event)
+
   claim if succeeds { @state.engine.shows_done(event) }
   claim if succeeds {
     wal.BlockingLog.append.calls.size == @logged.size - old @logged.size
@@ -248,6 +254,8 @@ fn Store.checkpoint_if_due(edit self) {
 fn Store.write(edit self, take record: Record) {
   // A record that can't be applied would stop the shop from ever opening again.
   proved require if record is :entry(entry) { @state.engine.refusal(entry.event) is none }
+  proved require if record is :entry(entry) { @state.engine.gave_ranking(entry.event) }
+  proved require record is not :checkpoint(_)
 
   // `logged` is what the log really accepted.
   claim wal.BlockingLog.append.calls.size == 1

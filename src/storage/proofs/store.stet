@@ -9,19 +9,12 @@ internal proof fn entry_copy_is_identical(a: Entry, b: Entry) {
   maps_go_by_entries()
 }
 
-proof fn engine_copy_is_identical(a: Engine, b: Engine) {
-  require bytes.is_copy(some(a), b)
-  claim identical(a, b)
-
-  maps_go_by_entries()
-}
-
 proof fn state_copy_is_identical(a: State, b: State) {
   require bytes.is_copy(some(a), b)
   claim identical(a, b)
 
   maps_go_by_entries()
-  engine_copy_is_identical(a.engine, b.engine)
+  engine.copy_is_identical(a.engine, b.engine)
   prove every i in 0..a.recent.size { identical(a.recent[i], b.recent[i]) } by {
     entry_copy_is_identical(a.recent[i], b.recent[i])
   }
