@@ -7,7 +7,7 @@
 pub module
 
 import ./tables { Link, Part, Tables }
-import ./weight
+import ./weight { Weight }
 
 // The chance that a code is lit for a reason that has nothing to do with the failed part. Without
 // it, one stray code would rule out the real cause.
@@ -93,6 +93,10 @@ fn candidates(tables: Tables, codes: Set<Text>) -> List<Text> {
   names
 }
 
+fn weight_of(part: Part, codes: Set<Text>) -> Weight {
+  weight.product(factors(part, codes).map(factor => factor.value))
+}
+
 // Returns the candidate causes, the likeliest first. Ties stay in the order of the tables.
 pub fn rank(tables: Tables, codes: Set<Text>) -> List<Cause> {
   claim every name: Text {
@@ -101,15 +105,27 @@ pub fn rank(tables: Tables, codes: Set<Text>) -> List<Cause> {
 
   claim every i in 1..result.size { result[i - 1].probability >= result[i].probability }
 
+  // Each probability comes from its own part's counts, as a share of all the candidates' weights.
+  claim every cause in result {
+    weight.is_share(
+      cause.probability,
+      weight_of(tables.parts[cause.part], codes),
+      candidates(tables, codes).map(name => weight_of(tables.parts[name], codes)),
+    )
+  }
+
   names = candidates(tables, codes)
-  weights = names.map(name => {
-    weight.product(factors(tables.parts[name], codes).map(factor => factor.value))
-  })
+  weights = names.map(name => weight_of(tables.parts[name], codes))
 
   var causes = List<Cause>()
   for at, probability in weight.shares(weights) {
     invariant every name: Text {
       causes.count(cause => cause.part == name) == names[..at].count(each => each == name)
+    }
+
+    invariant every cause in causes {
+      tables.parts.has(cause.part)
+        and weight.is_share(cause.probability, weight_of(tables.parts[cause.part], codes), weights)
     }
 
     causes.push(Cause { part: names[at], probability })

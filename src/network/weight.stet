@@ -8,7 +8,7 @@
 const scale_step = F64(0.5).powi(256)
 
 // Stands for `value` times `scale_step` to the power `scale`.
-internal type Weight { value: F64, scale: Int }
+internal type Weight { value: F64, scale: Size }
 
 // Returns the product of factors that are each between 2^-256 and 2^256, with at most one above 1.
 internal fn product(factors: [F64]) -> Weight {
@@ -24,14 +24,42 @@ internal fn product(factors: [F64]) -> Weight {
   Weight { value, scale }
 }
 
+fn least_scale(weights: [Weight]) -> Size {
+  claim every weight in weights { result <= weight.scale }
+  claim weights.is_empty() or any weight in weights { result == weight.scale }
+
+  weights.map(weight => weight.scale).min() else 0
+}
+
+// A weight as a plain number, on the scale of the largest of `all`.
+spec fn rescaled(weight: Weight, all: [Weight]) -> F64 {
+  weight.value * scale_step.powi(weight.scale - least_scale(all))
+}
+
+spec fn total_of(values: [F64]) -> F64 {
+  last = values.last() else return 0.0
+  total_of(values[..values.size - 1]) + last
+}
+
+// Says that `share` is this weight, divided by the total of `all`.
+internal spec fn is_share(share: F64, weight: Weight, all: [Weight]) -> Bool {
+  identical(share, rescaled(weight, all) / total_of(all.map(each => rescaled(each, all))))
+}
+
 // Returns each weight's share of their total.
 internal fn shares(weights: [Weight]) -> List<F64> {
   claim result.size == weights.size
+  claim every i in 0..weights.size { is_share(result[i], weights[i], weights) }
 
-  least_scale = weights.map(weight => weight.scale).min() else return []
-  values = weights.map(weight => weight.value * scale_step.powi(weight.scale - least_scale))
+  least = least_scale(weights)
+  values = weights.map(weight => weight.value * scale_step.powi(weight.scale - least))
   var total = 0.0
-  for value in values { total += value }
+  for at, value in values {
+    invariant identical(total, total_of(values[..at]))
+
+    total += value
+  }
+
   values.map(value => value / total)
 }
 
