@@ -114,11 +114,18 @@ pub fn rank(tables: Tables, codes: Set<Text>) -> List<Cause> {
     )
   }
 
+  claim result.is_empty()
+    or weight.is_about_one(result.sum(cause => weight.units(cause.probability)), result.size)
+
   names = candidates(tables, codes)
   weights = names.map(name => weight_of(tables.parts[name], codes))
 
   var causes = List<Cause>()
-  for at, probability in weight.shares(weights) {
+  shares = weight.shares(weights)
+  for at, probability in shares {
+    invariant causes.size == at
+    invariant causes.sum(cause => weight.units(cause.probability))
+      == shares[..at].sum(share => weight.units(share))
     invariant every name: Text {
       causes.count(cause => cause.part == name) == names[..at].count(each => each == name)
     }

@@ -4,13 +4,21 @@
 // Logarithms would also avoid the underflow, but their last bits vary, and a replay has to match
 // exactly.
 
+part proofs/weight
+
 // A power of two, so that scaling by it rounds nothing.
 const scale_step = F64(0.5).powi(256)
+
+// A power of two too, so it changes no bit of any share. It keeps a total above 1e-60, which is as
+// small a divisor as the prover can follow.
+const lift = F64(2.0).powi(72)
 
 // Stands for `value` times `scale_step` to the power `scale`.
 internal type Weight { value: F64, scale: Size }
 
-// Returns the product of factors that are each between 2^-256 and 2^256, with at most one above 1.
+type Rescaled = F64 where 0.0 <= it <= 1e41
+
+// Returns the product of factors that are each between 2^-256 and 2^63, with at most one above 1.
 internal fn product(factors: [F64]) -> Weight {
   var value = 1.0, scale = 0
   for factor in factors {
@@ -31,9 +39,19 @@ fn least_scale(weights: [Weight]) -> Size {
   weights.map(weight => weight.scale).min() else 0
 }
 
+fn rescale(weight: Weight, least: Size) -> Rescaled {
+  require weight.value * lift >= 1e-56  // A product's value is at least `scale_step`.
+  claim identical(result, weight.value * scale_step.powi(weight.scale - least) * lift)
+  claim if weight.scale == least { result >= 1e-56 }
+
+  prove if weight.scale == least { scale_step.powi(weight.scale - least) == 1.0 }
+  prove weight.value * 1.0 == weight.value
+  weight.value * scale_step.powi(weight.scale - least) * lift
+}
+
 // A weight as a plain number, on the scale of the largest of `all`.
 spec fn rescaled(weight: Weight, all: [Weight]) -> F64 {
-  weight.value * scale_step.powi(weight.scale - least_scale(all))
+  weight.value * scale_step.powi(weight.scale - least_scale(all)) * lift
 }
 
 spec fn total_of(values: [F64]) -> F64 {
@@ -46,13 +64,22 @@ internal spec fn is_share(share: F64, weight: Weight, all: [Weight]) -> Bool {
   identical(share, rescaled(weight, all) / total_of(all.map(each => rescaled(each, all))))
 }
 
+// A float's sum depends on its order, so claims add up shares as whole numbers of 10^-15.
+internal spec fn units(share: F64) -> Int { (share * 1e15).to_int() else 0 }
+
+// Says that this many shares, which have these units in all, add up to 1 apart from their rounding.
+internal spec fn is_about_one(total_units: Int, count: Int) -> Bool {
+  (total_units - 1_000_000_000_000_000).abs() <= 5 * count
+}
+
 // Returns each weight's share of their total.
 internal fn shares(weights: [Weight]) -> List<F64> {
   claim result.size == weights.size
+  claim weights.is_empty() or is_about_one(result.sum(share => units(share)), result.size)
   claim every i in 0..weights.size { is_share(result[i], weights[i], weights) }
 
   least = least_scale(weights)
-  values = weights.map(weight => weight.value * scale_step.powi(weight.scale - least))
+  values = weights.map(weight => rescale(weight, least))
   var total = 0.0
   for at, value in values {
     invariant identical(total, total_of(values[..at]))
@@ -60,7 +87,15 @@ internal fn shares(weights: [Weight]) -> List<F64> {
     total += value
   }
 
-  values.map(value => value / total)
+  prove every i in 0..weights.size { identical(values[i], rescaled(weights[i], weights)) }
+  prove identical(values, weights.map(each => rescaled(each, weights)))
+  prove every i in 0..weights.size {
+    if weights[i].scale == least { values[i] >= 1e-56 }
+  }
+
+  quotients = values.map(value => value / total)
+  proof if not weights.is_empty() { quotients_add_up(values, quotients) }
+  quotients
 }
 
 expect shares([product([3.0]), product([2.0, 0.5])]) == [0.75, 0.25]
