@@ -1,6 +1,6 @@
 import system { FakeDisk }
 import engine/audit { Replay }
-import engine/samples { arrival, description }
+import engine/samples { arrival, description, part }
 
 with Fs, Disk, FileInfo, FileControl = FakeDisk.new()
 
@@ -49,6 +49,25 @@ test "a log with a record that can't be applied is reported as damaged" {
   expect read("shop") fails error.Error { cause: :damaged, .. }
 }
 
+test "a changed byte in any record of the log is reported, and not read or dropped" {
+  trucks: List<Text> = ["first truck", "second truck", "last truck"]
+  var store = open_or_create("shop")
+  store.record(description())
+  for truck in trucks {
+    store.record(:opened(store.state.engine.diagnose(truck, Set.of(["A"]))))
+  }
+
+  _ = take store
+
+  var contents = io.read("shop/log.0")
+  at = contents.find_bytes(trucks[each(0..trucks.size)]) else panic("the name is in the log")
+  contents[at] ^= 1
+  io.save("shop/log.0", contents)
+
+  expect read("shop") fails error.Error { cause: :damaged, .. }
+  expect open("shop") fails error.Error { cause: :damaged, .. }
+}
+
 // Records enough in small batches for several archives and checkpoints, and returns the events.
 fn record_a_long_history() -> List<Event> {
   var store = open_or_create("shop", batch_size: 500), recorded: List<Event> = [description()]
@@ -92,11 +111,18 @@ test "a damaged or missing archive is reported, and the shop can still work" {
 }
 
 type Code = a | b | c
-type Repair = valve | turbo
-type Step = arrive(truck: u8, codes: List<Code>) | confirm(u8, Repair) | withdraw(u8) | restart
+type Repair = valve | turbo | pump
+
+type Step =
+  | describe_pump(Code)
+  | arrive(truck: u8, codes: List<Code>)
+  | confirm(u8, Repair)
+  | withdraw(u8)
+  | restart
 
 fn event_for(step: Step, shop: Engine) -> Event? {
   match step {
+    :describe_pump(code) => :described(Map.of_pairs([("pump", part(3, [code.name.upper_ascii()]))]))
     :arrive(truck, codes) =>
       :opened(shop.diagnose("T{truck}", Set.of(codes.map(code => code.name.upper_ascii()))))
     :confirm(pick, repair) => :confirmed(Int(pick) % (shop.cases.size + 1), repair.name)
@@ -109,11 +135,19 @@ test "restarts don't change a bit of any ranking or count" (steps: List<Step>, b
   var never_stopped = Engine.new(), store = open_or_create("shop", Int(batch_size) * 4)
   never_stopped.apply(description())
   store.record(description())
+  var recorded: List<Event> = [description()]
   for step in steps {
     if event_for(step, never_stopped) is some(event) {
-      if never_stopped.refusal(event) is not none or never_stopped.is_repeat(event) { continue }
-      never_stopped.apply(event)
-      store.record(event_for(step, store.state.engine) else panic("it's the same step"))
+      stores_event = event_for(step, store.state.engine) else panic("it's the same step")
+      if never_stopped.is_repeat(event) {
+        store.record(stores_event)
+      } else if never_stopped.refusal(event) is not none {
+        expect store.record(stores_event) fails engine.Refusal(_)
+      } else {
+        store.record(stores_event)
+        never_stopped.apply(event)
+        recorded.push(event)
+      }
     } else {
       _ = take store
       Disk.restart(0)
@@ -123,6 +157,7 @@ test "restarts don't change a bit of any ranking or count" (steps: List<Step>, b
     expect store.state.engine.is_identical(never_stopped)
   }
 
+  expect events(store.state) == recorded
   var replay = Replay.new()
   store.state.each_entry("shop", entry => replay.step(entry.event))
   replay.finish(never_stopped)
