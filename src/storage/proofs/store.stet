@@ -13,7 +13,6 @@ proof fn state_copy_is_identical(a: State, b: State) {
   require bytes.is_copy(some(a), b)
   claim identical(a, b)
 
-  maps_go_by_entries()
   engine.copy_is_identical(a.engine, b.engine)
   prove every i in 0..a.recent.size { identical(a.recent[i], b.recent[i]) } by {
     entry_copy_is_identical(a.recent[i], b.recent[i])
@@ -24,7 +23,6 @@ proof fn record_copy_is_identical(a: Record, b: Record) {
   require bytes.is_copy(some(a), b)
   claim identical(a, b)
 
-  maps_go_by_entries()
   if a is :entry(x) and b is :entry(y) { entry_copy_is_identical(x, y) }
   if a is :checkpoint(x) and b is :checkpoint(y) { state_copy_is_identical(x, y) }
 }
