@@ -62,6 +62,13 @@ fn describe(folder: Path, file: cli.File) -> Text {
 }
 
 fn open_case(folder: Path, truck: Str, words: [Word]) -> Text {
+  // The ranking that's shown is the one that's on record for that case of this truck.
+  claim before report.diagnosis(number, shown) {
+    shown.truck == truck and any store.Store.record(after, _) returned _ {
+      after.state.engine.case(number) is some(:open(recorded)) and identical(shown, recorded)
+    }
+  }
+
   codes = Set.of(words.map(word => names.code(word)).sorted())
   var shop = store.open(folder)
   shop.record(:opened(shop.state.engine.diagnose(truck, codes)))
