@@ -18,6 +18,9 @@
 6. Whatever was reported as recorded survives a crash, and a crash never records half of a change.
 7. After a repair is confirmed, the next truck with the same codes never finds that part less
    likely, apart from rounding in the last digit.
+8. Each probability in a ranking belongs to the part that it's listed with, and together they add up
+   to 1, apart from rounding.
+9. A shop's folder that any earlier version wrote still opens, and passes its audit.
 
 ## Other rules that a user would notice
 - Codes are folded to upper case and parts to lower case (ASCII only). Each is one word, with no

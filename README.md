@@ -50,24 +50,53 @@ chance of being lit for an unrelated reason.
 
 ## What's proved, and what's tested
 
-Proved, of the engine that both the commands and a replay use:
+Proved, of the tables and cases:
 - Counts are whole numbers, and no event makes one smaller.
 - A confirmed repair adds exactly one to each cell that it touches, and changes no other. No other
   event changes a count of a part that's already described.
-- A ranking lists each candidate exactly once and nothing else, in non-increasing order of probability.
+- A description adds just its new parts, each with the counts that it was given. It's refused only if
+  it differs from an earlier one.
 - A case changes only by being confirmed or withdrawn, and then never changes again. An open case can
   always be withdrawn, or confirmed with any described part.
-- Each log record and checkpoint decodes to just what was encoded, including its probabilities' bits.
 
-Checked at run time: each probability is from 0 to 1, and each archive matches its checksum. `audit`
-works out every ranking again and compares its bits, and `explain` does so for its own case.
+Proved, of a ranking:
+- It lists each candidate exactly once and nothing else, in non-increasing order of probability.
+- Each probability is its own part's weight, as a share of all the candidates' weights. That a weight
+  is the one that "How it ranks" describes is only tested.
+- If there are any candidates, their probabilities add up to 1, to within about 5e-15 for each.
+
+Proved, of the history:
+- When an event is recorded, either the log has accepted just that event, once, or the tables and
+  cases already showed it done. An event that's refused isn't logged.
+- Each log record, checkpoint and archive that's read gives just what was written, to the last bit.
+- Replaying the records that a command has logged, from where it began, gives the very state that it
+  left. So no record is logged that a restart couldn't apply.
+- Each ranking that's recorded has the bits that the tables of that time give, and `open` reports the
+  one that's on record. An audit's replay accepts each recorded event and reaches the same tables and
+  cases, and it rejects a ranking that differs by one bit.
+- Entries leave the log only after just those entries have been saved in an archive.
+
+Those proofs stop at the log library and the disk. They don't show that a write succeeds, that a
+restart is handed the records that were accepted, or that checkpoints and archives are put in place
+and found again. If a write is reported as failed, its event may still be in the log. The proofs
+cover calls that don't panic or run out of memory, and take two Maps with the same entries in the same
+order to be the same. They're about one version of the program.
+
+Checked at run time: each probability is from 0 to 1, each weight is in the range that the proof of
+their sum needs, each archive matches its checksum, and a checkpoint has a description for just the
+parts in its tables. `audit` works out every ranking again and compares its bits, and `explain` does so
+for its own case.
 
 Only tested:
-- The probabilities follow Bayes' rule, and a repair makes its part likelier for the same codes.
-- A replay after a restart gives identical probabilities and counts.
+- The probabilities follow Bayes' rule, a repair makes its part likelier for the same codes, and ties
+  are in the order of the description.
+- A restart on the saved files gives identical probabilities and counts, and the whole history in
+  order. Damage to the log or an archive is reported.
 - A kill, a power cut or a failing disk leaves a change whole or absent, and loses none that was
   reported. Commands that run at once act as if they took turns.
-- Reading descriptions, recognizing a repeated command, and what's printed.
+- A shop that the first version wrote, which is kept in test/kept, still opens, passes its audit and
+  prints the same reports. Generated shops' rankings have the bits that the first version gave.
+- Reading descriptions and command lines, and the wording of what's printed.
 
 With 500 parts and 100,000 cases (330 MB), the daily commands took under 0.1 s, `history` and
 `explain` 2 s, and `audit` about a minute, each in under 50 MB of memory.
