@@ -54,8 +54,8 @@ Proved, of the tables and cases:
 - Counts are whole numbers, and no event makes one smaller.
 - A confirmed repair adds exactly one to each cell that it touches, and changes no other. No other
   event changes a count of a part that's already described.
-- A description adds just its new parts, each with the counts that it was given. It's refused only if
-  it differs from an earlier one.
+- A description adds just its new parts, each with the counts that it was given. Once it has been
+  read, it's refused only if it differs from an earlier one.
 - A case changes only by being confirmed or withdrawn, and then never changes again. An open case can
   always be withdrawn, or confirmed with any described part.
 
