@@ -110,6 +110,17 @@ test "a damaged or missing archive is reported, and the shop can still work" {
   store.record(arrival(store.state.engine, ["B"]))
 }
 
+test "a shop that has archives but has lost its log is reported, and not started again" {
+  _ = record_a_long_history()
+  io.remove("shop/log.0")
+  io.remove("shop/log.1")
+
+  expect read("shop") fails error.Error { .. }
+  expect open("shop") fails error.Error { .. }
+  expect open_or_create("shop") fails error.Error { .. }
+  expect io.list_names("shop") == ["history"]
+}
+
 type Code = a | b | c
 type Repair = valve | turbo | pump
 
