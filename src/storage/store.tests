@@ -121,6 +121,41 @@ test "a shop that has archives but has lost its log is reported, and not started
   expect io.list_names("shop") == ["history"]
 }
 
+type Loss = nothing | removed | cut(kept_bytes: Int)
+
+fn lose(path: Path, loss: Loss) {
+  match loss {
+    :nothing => {}
+    :removed => io.remove(path)
+    :cut(kept_bytes) => io.save(path, io.read(path).first_items(kept_bytes))
+  }
+}
+
+test "whatever its log has lost, a shop with archives never looks new" {
+  var store = open_or_create("shop", batch_size: each(100, 2000))
+  store.record(description())
+  while store.state.archives.is_empty() {
+    store.record(arrival(store.state.engine, ["A", "X{store.state.engine.cases.size}"]))
+  }
+
+  _ = take store
+
+  losses: List<Loss> = [:nothing, :removed, :cut(0), :cut(8), :cut(40), :cut(300)]
+  lose("shop/log.0", each(losses))
+  lose("shop/log.1", each(losses))
+
+  // Either it's reported as damaged, or it still has its parts.
+  found = match each("read", "open", "describe") {
+    "read" => read("shop")
+    "open" => open("shop").state
+    else => open_or_create("shop").state
+  } catch error.Error(_) {
+    return
+  }
+
+  expect found.engine.tables.parts.keys() == ["valve", "turbo"]
+}
+
 type Code = a | b | c
 type Repair = valve | turbo | pump
 
