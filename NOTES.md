@@ -34,7 +34,7 @@
 - A starting count is at most 10^15, so that counts stay exact in the arithmetic.
 - Opening a truck's open case again, with the same codes, prints its first ranking, even if the
   tables have learned since. Other codes open another case.
-- Only `describe` creates a shop's folder.
+- Only `describe` creates a shop's folder, and it won't start a shop where there are archives.
 - A damaged or missing archive stops `history`, `explain` and `audit`, but not the daily commands.
 - Damage to the log stops every command. But a log that has lost its end, as in a partial copy, looks
   like a write that a crash cut short, so it opens without those records.

@@ -33,6 +33,21 @@ internal fn save(folder: Path, position: Int, entries: [Entry]) -> Text {
   name
 }
 
+// Returns true if the folder has ever had an archive saved in it, whether or not a log names it.
+internal fn has_any(folder: Path) -> Bool {
+  names = io.list_names("{folder}/history") catch io.Error { reason: :missing | :not_folder, .. } {
+    return false
+  }
+
+  names.any(name => is_archive_name(name))
+}
+
+// The folder may be one that holds other things too.
+fn is_archive_name(name: Str) -> Bool {
+  (position, some(sum)) = name.cut('-') else return false
+  position.parse_digits(10) is not none and codec.from_hex(sum)?.size == 32
+}
+
 internal fn load(folder: Path, name: Str) -> List<Entry> {
   claim if succeeds {
     any io.read(_, _) returned saved {

@@ -147,14 +147,30 @@ pub fn read(folder: Path) -> State {
     return open(folder).state
   }
 
-  if state.engine.tables.parts.is_empty() { fail NoShop {} }
+  if state.engine.tables.parts.is_empty() {
+    require_new(folder)
+    fail NoShop {}
+  }
+
   state
+}
+
+fn has_log(folder: Path) -> Bool {
+  io.exists("{folder}/{log_name}.0") or io.exists("{folder}/{log_name}.1")
 }
 
 // A mistyped folder mustn't quietly become a new, empty shop.
 fn require_log(folder: Path) {
-  if not io.exists("{folder}/{log_name}.0") and not io.exists("{folder}/{log_name}.1") {
+  if not has_log(folder) {
+    require_new(folder)
     fail NoShop {}
+  }
+}
+
+// Checks a folder that has no log, or no parts in it. If it has archives, there was a shop here.
+fn require_new(folder: Path) {
+  if archive.has_any(folder) {
+    fail error.other("this shop has a history, but its log is missing or empty. Restore a backup")
   }
 }
 
@@ -188,8 +204,11 @@ pub fn open(folder: Path) -> Store {
 pub fn open_or_create(folder: Path, batch_size: Int = batch_bytes) -> Store {
   io.make_folders(folder)
   lock = io.lock("{folder}/")
+  if not has_log(folder) { require_new(folder) }  // Opening a missing log would create it.
+
   var state = State {}
   var log = wal.open_blocking(folder, log_name, saved => state.replay(saved))
+  if state.engine.tables.parts.is_empty() { require_new(folder) }
   log.set_checkpoint_size(batch_size)
 
   // Otherwise a repeated command could report an event as recorded that a power cut would undo.

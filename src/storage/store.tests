@@ -39,6 +39,13 @@ test "a folder with no shop isn't mistaken for an empty one, or created" {
   expect not io.exists("typo")
 }
 
+test "someone else's history isn't mistaken for a shop's" {
+  Fs.files[each("shop/history", "shop/history/2026-12", "shop/history/notes")] = []
+
+  expect read("shop") fails NoShop {}
+  _ = open_or_create("shop")
+}
+
 test "a log with a record that can't be applied is reported as damaged" {
   var store = open_or_create("shop")
   store.record(description())
