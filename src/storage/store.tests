@@ -24,6 +24,21 @@ test "what's recorded is there after a power cut" {
   expect events(read("shop")) == [description(), opened, :confirmed(1, "turbo")]
 }
 
+test "a repair that's seen after its command was killed is there after a power cut" {
+  var store = open_or_create("shop")
+  store.record(description())
+  store.record(arrival(store.state.engine, ["A"]))
+  Disk.snapshot_at = 1  // The record has been written, and not yet synced.
+  store.record(:confirmed(1, "turbo"))
+  _ = take store
+
+  with Fs, Disk, FileInfo, FileControl = Disk.at_snapshot() {
+    expect read("shop").engine.cases == [:confirmed("turbo")]
+    Disk.restart(0)
+    expect read("shop").engine.cases == [:confirmed("turbo")]
+  }
+}
+
 test "an event that's refused isn't logged" {
   var store = open_or_create("shop")
   store.record(description())
