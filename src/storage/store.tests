@@ -39,6 +39,40 @@ test "a repair that's seen after its command was killed is there after a power c
   }
 }
 
+test "wherever a command is killed, what the next one sees survives a power cut" {
+  // With the smaller size, nearly every event comes with an archive and a checkpoint.
+  batch_size = each(2, batch_bytes)
+  history: List<Event> = [
+    description(),
+    arrival(Engine.new().after(description()) else panic("it isn't refused"), ["A"]),
+    :confirmed(1, "turbo"),
+  ]
+  killed_in = each(0..history.size)
+  for event in history[..killed_in] { record_alone(event, batch_size) }
+
+  most_changes = 40
+  began = Disk.changes_tried
+  Disk.snapshot_at = each(0..=most_changes)
+  record_alone(history[killed_in], batch_size)
+  expect Disk.changes_tried - began <= most_changes
+
+  with Fs, Disk, FileInfo, FileControl = Disk.at_snapshot() {
+    seen = (if each(true, false) { read("shop") } else { open("shop").state }) catch NoShop(_) {
+      expect killed_in == 0
+      return
+    }
+
+    Disk.restart(each(0..3))
+    expect read("shop").engine.is_identical(seen.engine)
+    expect events(read("shop")) == history[..events(seen).size]
+  }
+}
+
+fn record_alone(event: Event, batch_size: Int) {
+  var store = open_or_create("shop", batch_size)
+  store.record(event)
+}
+
 test "an event that's refused isn't logged" {
   var store = open_or_create("shop")
   store.record(description())
