@@ -152,7 +152,19 @@ pub fn read(folder: Path) -> State {
     fail NoShop {}
   }
 
+  sync_log(folder)
   state
+}
+
+// A command that was killed may have left a record that can be read, but that a power cut would
+// undo. Opening the log sees to that, and only reading it doesn't.
+fn sync_log(folder: Path) {
+  for number in 0..2 {
+    io.sync("{folder}/{log_name}.{number}") catch e {
+      // An auditor's copy may be on a disk that can't be written or synced, such as a DVD.
+      if e.reason is not :read_only | :unsupported | :invalid { fail e }
+    }
+  }
 }
 
 fn has_log(folder: Path) -> Bool {

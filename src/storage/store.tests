@@ -1,3 +1,4 @@
+import file_details
 import system { FakeDisk }
 import engine/audit { Replay }
 import engine/samples { arrival, description, part }
@@ -50,7 +51,7 @@ test "wherever a command is killed, what the next one sees survives a power cut"
   killed_in = each(0..history.size)
   for event in history[..killed_in] { record_alone(event, batch_size) }
 
-  most_changes = 40
+  most_changes = 60
   began = Disk.changes_tried
   Disk.snapshot_at = each(0..=most_changes)
   record_alone(history[killed_in], batch_size)
@@ -71,6 +72,21 @@ test "wherever a command is killed, what the next one sees survives a power cut"
 fn record_alone(event: Event, batch_size: Int) {
   var store = open_or_create("shop", batch_size)
   store.record(event)
+}
+
+test "a shop can be read without the right to write it, or on a disk that can't sync" {
+  record_alone(description(), batch_bytes)
+  file_details.chmod("shop/log.0", 0x100)
+  file_details.chmod("shop/log.1", 0x100)
+  file_details.chmod("shop", 0x140)
+  expect events(read("shop")) == [description()]
+
+  Disk.sync_yielding.answer_next(:failed(each(:read_only, :unsupported, :invalid)))
+  expect events(read("shop")) == [description()]
+
+  // But a disk that's failing can't vouch for what was read.
+  Disk.sync_yielding.answer_next(:failed(:other))
+  expect read("shop") fails io.Error { reason: :other, .. }
 }
 
 test "an event that's refused isn't logged" {
