@@ -67,6 +67,21 @@ test "a description with a mistake adds nothing" with scenarios {
   })
 }
 
+test "a character that can't be seen doesn't hide a part" with scenarios {
+  with_shop(() => {
+    // Two files that each began with a byte order mark have been joined.
+    write_file("joined", "\u{feff}horn 1 H\r\n\u{feff}lamp 1 H\r\n")
+    expect run_command("describe joined").exit_code == 0
+    expect run_command("open --truck T1 H").exit_code == 0
+    expect run_command("confirm 1 lamp") == printed("case 1 is confirmed as lamp")
+
+    // A code was pasted from a web page, along with a zero-width space.
+    write_file("pasted", "pump 90 A\u{200b}=90")
+    expect run_command("describe pasted").exit_code == 2
+    expect run_command("open --truck T2 A\u{200b} B").exit_code == 2
+  })
+}
+
 test "each folder is a shop of its own" with scenarios {
   with_shop(() => {
     expect run_command("--data north tables")
