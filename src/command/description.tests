@@ -1,3 +1,5 @@
+import unicode
+
 test "reads parts, with or without a count for each code" {
   parts = parse("\u{feff}# Our parts\r\n\r\nEGR-valve\t18 p0401=14 P0404 # sticks\r\nhorn 0 B1")
 
@@ -35,4 +37,18 @@ test "says which line is wrong, and why" {
 
 test "any line is read or refused, without a panic" (words: List<Text>, failures: u64) {
   _ = parse("pump {failures} {words.join(" ")}") catch _ { return }
+}
+
+test "a description that's accepted means what it looks like, whatever is hidden in it" {
+  seen = "horn 1 B\npump 3 AC=2 D"
+  meant = parse(seen)
+  for point in 0..0x110000 {
+    hidden = Char.of(u32(point)) else continue
+    if not unicode.is_default_ignorable(hidden) { continue }
+
+    for at in 0..=seen.size {
+      found = parse("{seen[..at]}{hidden}{seen[at..]}") catch _ { continue }
+      expect found == meant
+    }
+  }
 }
