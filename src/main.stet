@@ -4,7 +4,7 @@ import error
 import io
 import system
 import command/description
-import command/names { Truck, Word }
+import command/names { Truck, VisibleWord, Word }
 import command/report
 import engine/audit { Replay }
 import engine/engine
@@ -31,7 +31,7 @@ data Arrival {
   truck: Truck,  // the truck's name or number
 }
 
-type Codes = List<Word> where it.size > 0
+type Codes = List<VisibleWord> where it.size > 0
 
 Arrival is cli.Cli { truck as "--truck NAME" }
 Options is cli.Cli { folder as "--data FOLDER", command as "COMMAND" }
@@ -61,7 +61,7 @@ fn describe(folder: Path, file: cli.File) -> Text {
   "added {(has - had).with_noun("part", "parts")}, for a total of {has}\n"
 }
 
-fn open_case(folder: Path, truck: Str, words: [Word]) -> Text {
+fn open_case(folder: Path, truck: Str, words: [VisibleWord]) -> Text {
   // The ranking that's shown is the one that's on record for that case of this truck.
   claim before report.diagnosis(number, shown) {
     shown.truck == truck and any store.Store.record(after, _) returned _ {

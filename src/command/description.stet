@@ -6,13 +6,14 @@
 pub module
 
 import network/tables { Count, Link, Part }
-import ./names { Word }
+import ./names { VisibleWord, Word }
 
 // This leaves room to count repairs while every count is still exact as a float.
 const max_starting_count = 1_000_000_000_000_000
 
 pub table Problem | message: Str {
   bad_name        | "a part or a code has to be one word, with no comma or ="
+  invisible       | "a part or a code has an invisible character, so type it again"
   bad_failures    | "expected the part's failure count, a whole number from 0 to 10^15"
   bad_lit_count   | "a code's count has to be a whole number from 0 to the part's failure count"
   no_codes        | "a part needs at least one code"
@@ -24,8 +25,11 @@ pub data BadLine { number: Int, problem: Problem }
 
 pub fn parse(text: Str) -> Map<Text, Part> fails BadLine {
   var parts = Map<Text, Part>()
-  for at, line in text.trim_prefix("\u{feff}").lines() {
-    add_line(edit parts, line) catch problem { fail BadLine { number: at + 1, problem } }
+  for at, line in text.lines() {
+    // Files that have been joined may each begin with a byte order mark.
+    add_line(edit parts, line.trim_prefix("\u{feff}")) catch problem {
+      fail BadLine { number: at + 1, problem }
+    }
   }
 
   parts
@@ -36,7 +40,7 @@ fn add_line(edit parts: Map<Text, Part>, line: Str) {
   words = before_comment.words().list()
   if words.is_empty() { return }
 
-  name = names.part(Word.of(words[0]) else fail Problem.bad_name)
+  name = names.part(parse_name(words[0]))
   if parts.has(name) { fail Problem.repeated_part }
   failures = parse_count(words.get(1) else "", max_starting_count) else fail Problem.bad_failures
 
@@ -53,10 +57,15 @@ fn add_line(edit parts: Map<Text, Part>, line: Str) {
 
 fn parse_link(word: Str, failures: Count) -> (Text, Link) {
   (before, after) = word.cut('=')
-  code = names.code(Word.of(before) else fail Problem.bad_name)
+  code = names.code(parse_name(before))
   digits = after else return (code, Link { is_listed: true, lit: 0, unlit: 0 })
   lit = parse_count(digits, failures) else fail Problem.bad_lit_count
   (code, Link { is_listed: true, lit, unlit: failures - lit })
+}
+
+fn parse_name(text: Str) -> VisibleWord {
+  word = Word.of(text) else fail Problem.bad_name
+  VisibleWord.of(word) else fail Problem.invisible
 }
 
 fn parse_count(digits: Str, most: Count) -> Count? {

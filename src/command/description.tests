@@ -25,6 +25,7 @@ test "says which line is wrong, and why" {
     ("pump 3 =1", Problem.bad_name),
     ("pump 3 A,B", Problem.bad_name),
     ("pump, 3 A", Problem.bad_name),
+    ("pump 3 A\u{200b}", Problem.invisible),
     ("pump 3 A a=1", Problem.repeated_code),
     ("HORN 3 A", Problem.repeated_part),
   )
