@@ -11,6 +11,14 @@ test "reads parts, with or without a count for each code" {
   ])
 }
 
+test "a lone carriage return ends a line" {
+  expect parse("pump 3 A=1\rvalve 5 B=2 # sticks\rhorn 7 C\r").keys() == ["pump", "valve", "horn"]
+}
+
+test "a # inside a code isn't taken for a comment" {
+  expect parse("valve 18 SPN#3251=14 P0401=9") fails BadLine { number: 1, problem: :bad_name }
+}
+
 test "says which line is wrong, and why" {
   (line, problem) = each(
     ("pump", Problem.bad_failures),
