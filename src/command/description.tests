@@ -61,3 +61,39 @@ test "a description that's accepted means what it looks like, whatever is hidden
     }
   }
 }
+
+table LineEnd | chars: Str {
+  lf          | "\n"
+  cr_lf       | "\r\n"
+  cr          | "\r"
+}
+
+data Line { lit: u8, unlit: u8, has_comment: Bool, is_blank: Bool, end: LineEnd }
+
+test "each line gives just its own part, however it's laid out" (lines: List<Line>) {
+  var text = "", meant = Map<Text, Part>()
+  for at, line in lines {
+    if not line.is_blank {
+      failures = Int(line.lit) + Int(line.unlit)
+      text.add("part-{at} {failures} C{at}={line.lit}\t")
+      link = Link { is_listed: true, lit: line.lit, unlit: line.unlit }
+      meant["part-{at}"] = Part { failures, links: Map.of_pairs([("C{at}", link)]) }
+    }
+
+    if line.has_comment { text.add("#horn 1 B") }
+    text.add(line.end.chars)
+  }
+
+  expect parse(text) == meant
+}
+
+test "no character inside a word makes the rest of its line vanish" {
+  line = "pump 12 AB=10 CD=3 LAST"
+  stray = Char(u8(each(0..128)))
+  for at in 1..line.size - "LAST".size {
+    if line[at - 1] == ' ' { continue }
+
+    found = parse("{line[..at]}{stray}{line[at..]}") catch _ { continue }
+    expect found.any((_, part) => part.links.has("LAST"))
+  }
+}
