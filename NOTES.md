@@ -26,6 +26,7 @@
 - Codes are folded to upper case and parts to lower case (ASCII only). Each is one word, with no
   comma, `=` or `#`. A new one can't have an invisible character, such as a zero-width space or
   joiner. A truck's name is any printable text, and is compared exactly.
+- A description's lines end in LF, CR LF or CR. A comment begins at a word that starts with `#`.
 - The order of a case's codes doesn't matter, and a code that's entered twice counts once.
 - A code that no part is known to raise is accepted with a note, even if that leaves no candidates.
 - Any described part can be confirmed, whether or not the ranking listed it.

@@ -12,7 +12,7 @@ import ./names { VisibleWord, Word }
 const max_starting_count = 1_000_000_000_000_000
 
 pub table Problem | message: Str {
-  bad_name        | "a part or a code has to be one word, with no comma or ="
+  bad_name        | "a part or a code has to be one word, with no comma, = or #"
   invisible       | "a part or a code has an invisible character, so type it again"
   bad_failures    | "expected the part's failure count, a whole number from 0 to 10^15"
   bad_lit_count   | "a code's count has to be a whole number from 0 to the part's failure count"
@@ -25,7 +25,7 @@ pub data BadLine { number: Int, problem: Problem }
 
 pub fn parse(text: Str) -> Map<Text, Part> fails BadLine {
   var parts = Map<Text, Part>()
-  for at, line in text.lines() {
+  for at, line in text.replace("\r\n", "\n").replace("\r", "\n").lines() {
     // Files that have been joined may each begin with a byte order mark.
     add_line(edit parts, line.trim_prefix("\u{feff}")) catch problem {
       fail BadLine { number: at + 1, problem }
@@ -36,8 +36,8 @@ pub fn parse(text: Str) -> Map<Text, Part> fails BadLine {
 }
 
 fn add_line(edit parts: Map<Text, Part>, line: Str) {
-  (before_comment, _) = line.cut('#')
-  words = before_comment.words().list()
+  var words = line.words().list()
+  if words.find_where(word => word.starts_with("#")) is some(comment) { words.truncate(comment) }
   if words.is_empty() { return }
 
   name = names.part(parse_name(words[0]))
