@@ -117,6 +117,13 @@ fn explain(folder: Path, number: Int) -> Text {
 }
 
 fn audit_history(folder: Path) -> Text {
+  // An audit never passes without comparing its replay with the tables and cases that were read.
+  claim if succeeds {
+    any store.read(_) returned state {
+      any Replay.finish(_, in_use) returned _ { identical(in_use, state.engine) }
+    }
+  }
+
   state = store.read(folder)
   var replay = Replay.new()
   state.each_entry(folder, entry => replay.step(entry.event))
