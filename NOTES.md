@@ -1,6 +1,17 @@
 # Notes
 
 ## Open questions about the spec
+- **Should a log that has lost its end be refused?** After a partial copy, or with an older log put
+  back, the shop opens without the later records. Their repairs are uncounted, their case numbers go
+  to other trucks, and `audit` passes. It looks like a write that a crash cut short. Telling the two
+  apart would take a second file that's saved with every change, and a way to accept the loss.
+- **Can a mistaken description be corrected?** Not now, even before any case has used it, so a part
+  with a mistyped count or code stays in the rankings for good. The alternative is to let a part be
+  replaced until a repair has been counted for it, or retired.
+- **Should a truck that's entered again be ranked again?** If its case is still open, with the same
+  codes, `open` prints the first ranking and doesn't say that it's old. That makes `open` safe to
+  repeat, but it can say "no candidate causes" after a repair has taught one. Withdrawing the case and
+  opening another gives a new ranking.
 - **What is a candidate cause?** Here it's a part that the shop says can raise one of the active
   codes, or that a confirmed repair has shown with one. The probabilities assume that exactly one
   candidate failed, so a lone candidate gets 100%.
@@ -30,13 +41,14 @@
 - The order of a case's codes doesn't matter, and a code that's entered twice counts once.
 - A code that no part is known to raise is accepted with a note, even if that leaves no candidates.
 - Any described part can be confirmed, whether or not the ranking listed it.
-- Causes that tie are listed in the order in which their parts were described.
+- Causes whose probabilities are equal to the last digit are listed in the order in which their parts
+  were described. Parts with the same counts can differ in that digit if their codes are in another
+  order, and rule 9 keeps the arithmetic from changing.
 - A later description can add parts. If it changes a line that was already described, all of it is
   refused. A part can't be removed, and gains a code only from a confirmed repair.
 - A starting count is at most 10^15, so that counts stay exact in the arithmetic.
-- Opening a truck's open case again, with the same codes, prints its first ranking, even if the
-  tables have learned since. Other codes open another case.
+- A truck that has an open case gets another if its codes are different.
 - Only `describe` creates a shop's folder, and it won't start a shop where there are archives.
 - A damaged or missing archive stops `history`, `explain` and `audit`, but not the daily commands.
-- Damage to the log stops every command. But a log that has lost its end, as in a partial copy, looks
-  like a write that a crash cut short, so it opens without those records.
+- Damage to the log stops every command, unless it has only lost its end. A log that's missing or
+  empty counts as damaged if the shop has archives.

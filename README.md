@@ -30,8 +30,9 @@ Carry on with:
     diagnoser audit                          # replays everything, and compares it bit for bit
 
 The data is in ./data, or in `--data FOLDER`. Back up the whole folder while no command is running.
-Several people can run commands at once. If you don't know whether one got through, run it again: a
-repeat records nothing.
+Several people can run commands at once, though at first only the account that created the shop may
+use its files log.0 and log.1. If you don't know whether a command got through, run it again. A repeat
+records nothing, except that `open` starts a new case once the earlier one has ended.
 
 The exit code is 1 if a request is refused, 2 for a bad command line or description, 3 if the data
 can't be read or written, 4 if the work was done but its report couldn't be printed, and 5 if a
@@ -60,7 +61,9 @@ Proved, of the tables and cases:
   always be withdrawn, or confirmed with any described part.
 
 Proved, of a ranking:
-- It lists each candidate exactly once and nothing else, in non-increasing order of probability.
+- It lists each candidate exactly once and nothing else, in non-increasing order of probability. A
+  candidate is a part that `tables` shows with one of the codes. That a repair adds only its own codes
+  there is only tested.
 - Each probability is its own part's weight, as a share of all the candidates' weights. That a weight
   is the one that "How it ranks" describes is only tested.
 - If there are any candidates, their probabilities add up to 1, to within about 5e-15 for each.
@@ -74,6 +77,8 @@ Proved, of the history:
 - Each ranking that's recorded has the bits that the tables of that time give, and `open` reports the
   one that's on record. An audit's replay accepts each recorded event and reaches the same tables and
   cases, and it rejects a ranking that differs by one bit.
+- `audit` passes only if its replay ends with the tables and cases that are in use. That it checks
+  every ranking on the way is only tested.
 - Entries leave the log only after just those entries have been saved in an archive.
 
 Those proofs stop at the log library and the disk. They don't show that a write succeeds, that a
@@ -88,15 +93,16 @@ parts in its tables. `audit` works out every ranking again and compares its bits
 for its own case.
 
 Only tested:
-- The probabilities follow Bayes' rule, a repair makes its part likelier for the same codes, and ties
-  are in the order of the description.
+- The probabilities follow Bayes' rule, a repair makes its part likelier for the same codes, and
+  equal probabilities are in the order of the description.
 - A restart on the saved files gives identical probabilities and counts, and the whole history in
-  order. Damage to the log or an archive is reported.
+  order. Damage to the log or an archive is reported, except that a log that has lost its end opens
+  without those records, and passes its audit (see NOTES.md).
 - A kill, a power cut or a failing disk leaves a change whole or absent, and loses none that was
-  reported. Commands that run at once act as if they took turns.
+  reported or shown. Commands that run at once act as if they took turns.
 - A shop that the first version wrote, which is kept in test/kept, still opens, passes its audit and
   prints the same reports. Generated shops' rankings have the bits that the first version gave.
-- Reading descriptions and command lines, and the wording of what's printed.
+- Reading descriptions and command lines, turning them into events, and the wording of what's printed.
 
 With 500 parts and 100,000 cases (330 MB), the daily commands took under 0.1 s, `history` and
 `explain` 2 s, and `audit` about a minute, each in under 50 MB of memory.
