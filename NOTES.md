@@ -5,19 +5,10 @@
   back, the shop opens without the later records. Their repairs are uncounted, their case numbers go
   to other trucks, and `audit` passes. It looks like a write that a crash cut short. Telling the two
   apart would take a second file that's saved with every change, and a way to accept the loss.
-- **Can a mistaken description be corrected?** Not now, even before any case has used it, so a part
-  with a mistyped count or code stays in the rankings for good. The alternative is to let a part be
-  replaced until a repair has been counted for it, or retired.
 - **Should a truck that's entered again be ranked again?** If its case is still open, with the same
   codes, `open` prints the first ranking and doesn't say that it's old. That makes `open` safe to
   repeat, but it can say "no candidate causes" after a repair has taught one. Withdrawing the case and
   opening another gives a new ranking.
-- **What is a candidate cause?** Here it's a part that the shop says can raise one of the active
-  codes, or that a confirmed repair has shown with one. The probabilities assume that exactly one
-  candidate failed, so a lone candidate gets 100%.
-- **What makes an open case end?** Only a technician can. Nothing expires, since the engine can't
-  know the outcome. A case stays on the list of open cases until it's confirmed or withdrawn.
-- **Can a mistaken confirmation be undone?** No, because that would shrink a count.
 
 ## Rules that must always hold
 1. A learned count is a whole number, and never shrinks.
@@ -28,19 +19,29 @@
 5. A case ends only by being confirmed or withdrawn, and only once, so no repair is counted twice.
 6. Whatever was reported as recorded survives a crash, and a crash never records half of a change.
 7. After a repair is confirmed, the next truck with the same codes never finds that part less
-   likely, apart from rounding in the last digit.
+   likely, apart from rounding in the last digit, unless the part is retired meanwhile.
 8. Each probability in a ranking belongs to the part that it's listed with, and together they add up
    to 1, apart from rounding.
 9. A shop's folder that any earlier version wrote still opens, and passes its audit.
+10. A retired part is in no later ranking. Retiring changes no count and no earlier ranking.
 
 ## Other rules that a user would notice
+- A candidate cause is a part that isn't retired, and that the shop says can raise one of the active
+  codes, or that a confirmed repair has shown with one. The probabilities assume that exactly one
+  candidate failed, so a lone candidate gets 100%.
+- An open case never expires. It stays on the list of open cases until it's confirmed or withdrawn.
+- A confirmation can't be undone, because that would shrink a count.
 - Codes are folded to upper case and parts to lower case (ASCII only). Each is one word, with no
   comma, `=` or `#`. A new one can't have an invisible character, such as a zero-width space or
   joiner. A truck's name is any printable text, and is compared exactly.
 - A description's lines end in LF, CR LF or CR. A comment begins at a word that starts with `#`.
 - The order of a case's codes doesn't matter, and a code that's entered twice counts once.
-- A code that no part is known to raise is accepted with a note, even if that leaves no candidates.
-- Any described part can be confirmed, whether or not the ranking listed it.
+- A code that no part is known to raise is accepted with a note, even if that leaves no candidates. A
+  retired part isn't known to raise any.
+- Any described part that isn't retired can be confirmed, whether or not the ranking listed it. A
+  confirmation that was recorded before its part was retired can still be repeated.
+- Retiring is final. The other parts' probabilities are then just what they'd be had that part never
+  been described. Describing its line again adds nothing, and it still counts in `describe`'s total.
 - Causes whose probabilities are equal to the last digit are listed in the order in which their parts
   were described. Parts with the same counts can differ in that digit if their codes are in another
   order, and rule 9 keeps the arithmetic from changing.
