@@ -216,6 +216,46 @@ test "a command that's run twice counts once" with scenarios {
   })
 }
 
+const every_command: List<Text> = Change.all.map(change => "{change.arguments}")
+  + ["cases", "tables", "history", "explain 1", "audit"]
+
+fn log_files() -> List<(Text, List<u8>)> {
+  ["data/log.0", "data/log.1"].map(path => ("{path}", scenarios.read_file_bytes(path) else []))
+}
+
+// Puts back the log from when case 1 was open, after that's been confirmed and case 2 opened.
+fn with_old_log(scene: fn()) {
+  with_open_case(() => {
+    copies = log_files()
+    expect run_command("confirm 1 valve").exit_code == 0
+    expect run_command("open --truck T2 A").exit_code == 0
+    for (path, contents) in copies { write_file(path, contents) }
+    scene()
+  })
+}
+
+fn expect_lost_events(arguments: Str) {
+  before = log_files()
+  refused = run_command(arguments)
+  expect refused.exit_code == 3 and refused.stdout == ""
+  expect refused.stderr.contains("the log has lost events")
+  expect log_files() == before
+}
+
+test "an older copy of the log stops every command" with scenarios {
+  with_old_log(() => {
+    for arguments in every_command { expect_lost_events(arguments) }
+  })
+}
+
+test "a young shop whose log was emptied isn't taken for a new one" with scenarios {
+  with_shop(() => {
+    write_file("data/log.0", "")
+    if each(true, false) { write_file("data/log.1", "") }
+    for arguments in every_command { expect_lost_events(arguments) }
+  })
+}
+
 test "a bad command line is refused" with scenarios {
   with_shop(() => {
     arguments = each(
