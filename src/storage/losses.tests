@@ -1,0 +1,122 @@
+// Takes events out of the log in the ways that people and copies do, and checks that the shop opens
+// just when the log still has every event that was reported.
+import error
+import io
+import system { FakeDisk }
+import tasks
+import engine/engine { Event }
+import engine/samples { description }
+import ./store { State }
+
+with Fs, Disk, FileInfo, FileControl = FakeDisk.new()
+
+type LogFile = first | second
+type Way = reading | opening | describing
+
+type Step =
+  | arrive
+  | copy_log
+  | put_back(which_copy: u8, only: LogFile?)
+  | cut(LogFile, kept_bytes: u16)
+  | remove(LogFile)
+
+type Steps = List<Step> where it.size <= 16
+
+fn path_of(file: LogFile) -> Path { "shop/log.{Int(file)}" }
+
+fn log_files() -> List<List<u8>?> {
+  LogFile.all.map(file => copy Fs.files.get("shop/log.{Int(file)}"))
+}
+
+fn set_file(file: LogFile, contents: List<u8>?) {
+  if contents is some(kept) { io.save(path_of(file), kept) } else { io.remove(path_of(file)) }
+}
+
+fn events(state: State, folder: Path) -> List<Event> {
+  var found = List<Event>()
+  state.each_entry(folder, entry => found.push(entry.event))
+  found
+}
+
+// Finds what's left in the log by opening a copy that has only the log and the archives, as an
+// older shop does.
+fn surviving_events() -> List<Event> {
+  io.remove_tree("bare")
+  io.make_folders("bare/history")
+  for path, contents in copy Fs.files {
+    if path.strip_prefix("shop/") is some(name)
+        and (name is "log.0" | "log.1" or name.starts_with("history/")) {
+      Fs.write_file("bare/{name}", contents)
+    }
+  }
+
+  state = store.open("bare").state catch _ { return [] }
+  events(state, "bare")
+}
+
+fn look(way: Way) -> State {
+  match way {
+    :reading => store.read("shop")
+    :opening => store.open("shop").state
+    :describing => store.open_or_create("shop").state
+  }
+}
+
+fn expect_refusal(way: Way) {
+  before = copy Fs.files
+  _ = look(way) catch error.Error(e) {
+    expect e.operator_message().contains("the log has lost events")
+    expect Fs.files == before
+    return
+  }
+
+  panic("the shop opened without an event that was reported")
+}
+
+// Each truck is new, so no two events are alike.
+fn record_arrival(truck: Int, batch_size: Int) -> Event {
+  _ = tasks.sleep(1s)
+  var shop = store.open_or_create("shop", batch_size)
+  event: Event = :opened(shop.state.engine.diagnose("T{truck}", Set.of(["A"])))
+  shop.record(event)
+  event
+}
+
+fn record_description(batch_size: Int) {
+  var shop = store.open_or_create("shop", batch_size)
+  shop.record(description())
+}
+
+fn check_losses(steps: [Step], batch_size: Int, way: Way) {
+  record_description(batch_size)
+  var reported: List<Event> = [description()], copies: List<List<List<u8>?>> = [log_files()]
+  var is_whole = true
+  for at, step in steps {
+    match step {
+      :arrive => if is_whole { reported.push(record_arrival(at, batch_size)) }
+      :copy_log => copies.push(log_files())
+      :put_back(which, only) => for file in LogFile.all {
+        if (only else file) == file { set_file(file, copies[Int(which) % copies.size][Int(file)]) }
+      }
+      :cut(file, kept_bytes) => if log_files()[Int(file)] is some(contents) {
+        io.save(path_of(file), contents.first_items(Int(kept_bytes) % 1000))
+      }
+      :remove(file) => io.remove(path_of(file))
+    }
+
+    is_whole = surviving_events() == reported
+    if is_whole { expect events(look(way), "shop") == reported } else { expect_refusal(way) }
+  }
+}
+
+test "a shop opens just when its log has every event that was reported" (steps: Steps, way: Way) {
+  // With the smaller sizes, the losses reach back over archives and checkpoints.
+  check_losses(steps, each(2, 300, 1 << 20), way)
+}
+
+test "every earlier copy of the log is refused, until the newest is put back" {
+  var steps = List<Step>()
+  for _ in 0..6 { steps.extend([:arrive, :copy_log]) }
+  for which in 0..=6 { steps.push(:put_back(u8(which), none)) }
+  check_losses(steps + [:arrive], each(2, 300, 1 << 20), each(Way.all))
+}
