@@ -1,10 +1,6 @@
 # Notes
 
 ## Open questions about the spec
-- **Should a log that has lost its end be refused?** After a partial copy, or with an older log put
-  back, the shop opens without the later records. Their repairs are uncounted, their case numbers go
-  to other trucks, and `audit` passes. It looks like a write that a crash cut short. Telling the two
-  apart would take a second file that's saved with every change, and a way to accept the loss.
 - **Should a truck that's entered again be ranked again?** If its case is still open, with the same
   codes, `open` prints the first ranking and doesn't say that it's old. That makes `open` safe to
   repeat, but it can say "no candidate causes" after a repair has taught one. Withdrawing the case and
@@ -24,6 +20,8 @@
    to 1, apart from rounding.
 9. A shop's folder that any earlier version wrote still opens, and passes its audit.
 10. A retired part is in no later ranking. Retiring changes no count and no earlier ranking.
+11. While the rest of the folder is intact, no command runs on a log that lacks a reported event, or
+    changes anything, until the loss is accepted. No crash or failed write causes that refusal.
 
 ## Other rules that a user would notice
 - A candidate cause is a part that isn't retired, and that the shop says can raise one of the active
@@ -51,5 +49,7 @@
 - A truck that has an open case gets another if its codes are different.
 - Only `describe` creates a shop's folder, and it won't start a shop where there are archives.
 - A damaged or missing archive stops `history`, `explain` and `audit`, but not the daily commands.
-- Damage to the log stops every command, unless it has only lost its end. A log that's missing or
-  empty counts as damaged if the shop has archives.
+- A log that's damaged counts as having lost events. So does one that's missing or empty, if the shop
+  has archives, and one with another history in it, however long.
+- An event has been reported once the command that records it, or a repeat of that, has succeeded.
+  Commands that only read protect nothing, even if they show an event that a killed command left.

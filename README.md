@@ -38,6 +38,15 @@ The exit code is 1 if a request is refused, 2 for a bad command line or descript
 can't be read or written, 4 if the work was done but its report couldn't be printed, and 5 if a
 replay doesn't match.
 
+### If the log has lost events
+
+The file last-reported says how far the log had got. If the log lacks an event that was reported as
+recorded, as after a partial copy or when an older log is put back, every command says so, changes
+nothing and exits with 3. Put back the newest log.0 and log.1, if you have them.
+
+Putting back a whole folder can't be noticed, since its last-reported comes back too. Nor can a loss
+while that file is missing. A shop from an earlier version gets it with its next event.
+
 ## How it ranks
 
 One part is assumed to have failed, and its codes to be independent given that part. Each part has a
@@ -96,8 +105,9 @@ Only tested:
 - The probabilities follow Bayes' rule, a repair makes its part likelier for the same codes, and
   equal probabilities are in the order of the description.
 - A restart on the saved files gives identical probabilities and counts, and the whole history in
-  order. Damage to the log or an archive is reported, except that a log that has lost its end opens
-  without those records, and passes its audit (see NOTES.md).
+  order. Damage to the log or an archive is reported.
+- A shop is refused, and left unchanged, just when its log lacks a reported event, and never because
+  of a crash or a failed write.
 - A kill, a power cut or a failing disk leaves a change whole or absent, and loses none that was
   reported or shown. Commands that run at once act as if they took turns.
 - A shop that the first version wrote, which is kept in test/kept, still opens, passes its audit and
@@ -113,5 +123,5 @@ With 500 parts and 100,000 cases (330 MB), the daily commands took under 0.1 s, 
 |-|-|
 | src/network | The count tables and the ranking |
 | src/engine | Cases, the events that change them, and the audit |
-| src/storage | The write-ahead log, its checkpoints, and the archives of older history |
+| src/storage | The write-ahead log, its checkpoints, the archives of older history, and the mark in last-reported |
 | src/command, src/main.stet | Reading descriptions, wording reports, and the command line |

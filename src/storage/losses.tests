@@ -1,6 +1,7 @@
 // Takes events out of the log in the ways that people and copies do, and checks that the shop opens
 // just when the log still has every event that was reported.
 import error
+import file_details
 import io
 import system { FakeDisk }
 import tasks
@@ -112,6 +113,79 @@ fn check_losses(steps: [Step], batch_size: Int, way: Way) {
 test "a shop opens just when its log has every event that was reported" (steps: Steps, way: Way) {
   // With the smaller sizes, the losses reach back over archives and checkpoints.
   check_losses(steps, each(2, 300, 1 << 20), way)
+}
+
+test "another history is refused, even if it's longer" {
+  batch_size = each(2, 300, 1 << 20)
+  record_description(batch_size)
+  _ = record_arrival(1, batch_size)
+  var ours = copy Fs.files
+
+  io.remove_tree("shop")
+  record_description(batch_size)
+  for truck in 0..each(1..6) { _ = record_arrival(truck + 2, batch_size) }
+  theirs = log_files()
+
+  // Their archives are here too if the shop once went their way.
+  if each(true, false) { io.remove_tree("shop/history") }
+  for path, contents in take ours { Fs.write_file(path, contents) }
+  for file in LogFile.all { set_file(file, theirs[Int(file)]) }
+  expect_refusal(each(Way.all))
+}
+
+test "an older shop opens as it is, and is protected from its next event on" {
+  record_description(300)
+  copies = log_files()
+  _ = record_arrival(1, 300)
+  io.remove("shop/last-reported")
+  expect look(each(Way.all)).engine.cases.size == 1
+  expect not io.exists("shop/last-reported")
+
+  _ = record_arrival(2, 300)
+  for file in LogFile.all { set_file(file, copies[Int(file)]) }
+  expect_refusal(each(Way.all))
+}
+
+test "a log that's ahead of its mark opens, however far ahead" {
+  batch_size = each(2, 300, 1 << 20)
+  record_description(batch_size)
+  first_mark = io.read("shop/last-reported")
+  for truck in 1..=6 {
+    _ = record_arrival(truck, batch_size)
+    io.save("shop/last-reported", first_mark)
+    for way in Way.all { expect look(way).engine.cases.size == truck }
+  }
+}
+
+test "an event is protected once it's reported, even by a repeat of a command that was killed" {
+  batch_size = each(2, 1 << 20)
+  record_description(batch_size)
+  copies = log_files()
+
+  most_changes = 60
+  began = Disk.changes_tried
+  Disk.snapshot_at = each(0..=most_changes)
+  _ = record_arrival(1, batch_size)
+  expect Disk.changes_tried - began <= most_changes
+
+  with Fs, Disk, FileInfo, FileControl = Disk.at_snapshot() {
+    _ = record_arrival(1, batch_size)
+    Disk.restart(0)
+    for file in LogFile.all { set_file(file, copies[Int(file)]) }
+    expect_refusal(:reading)
+  }
+}
+
+test "a damaged mark isn't taken for a missing one" {
+  record_description(300)
+  io.save("shop/last-reported", io.read("shop/last-reported").first_items(each(0, 9)))
+  expect_refusal(each(Way.all))
+}
+
+test "a mark that this account may not write can still be replaced" {
+  record_description(300)
+  file_details.chmod("shop/last-reported", 0x124)
+  _ = record_arrival(1, 300)
 }
 
 test "every earlier copy of the log is refused, until the newest is put back" {

@@ -3,6 +3,9 @@
 //
 // Checkpoints keep the log short, but they discard its records, and an auditor needs every one. So
 // each checkpoint holds the entries that haven't yet been moved to an archive, beside the tables.
+//
+// Before an event is reported as recorded, a mark is saved beside the log. A log that doesn't reach
+// its mark has lost events, and isn't used.
 pub module
 
 import bytes { Bytes }
@@ -12,6 +15,7 @@ import engine/audit
 import engine/engine { Engine, Event }
 import server/wal
 import ./archive
+import ./mark
 
 part proofs/store
 
@@ -133,57 +137,85 @@ pub fn State.each_entry<E>(self, folder: Path, visit: fn(Entry) fails E) {
 
 // Reads the store, and records nothing. The lock keeps out a change that's only half recorded.
 pub fn read(folder: Path) -> State {
-  require_log(folder)
+  require_shop(folder)
   lock = io.lock("{folder}/", shared: true)
-  var state = State {}
-  wal.read(
-    folder,
-    log_name,
-    saved => state.replay(saved),
-  ) catch error.Error { cause: :missing, .. } {
-    // One of the log's two files is missing. Only opening it can tell whether that's damage, or a
+  (state, _) = read_whole_log(folder) catch error.Error { cause: :missing, .. } {
+    // One of the log's two files is missing. It takes a write to tell whether that's a loss, or a
     // crash as the log was being created.
     _ = take lock
     return open(folder).state
   }
 
-  if state.engine.tables.parts.is_empty() {
-    require_new(folder)
-    fail NoShop {}
-  }
-
+  if state.engine.tables.parts.is_empty() { fail NoShop {} }
   sync_log(folder)
   state
+}
+
+// Replays the log without changing it, and fails if it lacks an event that was reported. It also
+// returns the number of records.
+fn read_whole_log(folder: Path) -> (State, Int) {
+  var state = State {}, records = 0
+  if has_log(folder) {
+    wal.read(folder, log_name, saved => {
+      records += 1
+      state.replay(saved)
+    }) catch error.Error { cause: :damaged, .. } {
+      fail lost_events("it's damaged")
+    }
+  }
+
+  if mark.load(folder) is some(reported) {
+    if not reported.is_in(folder, state.archives, state.recent) {
+      fail lost_events("it lacks some that were reported as recorded")
+    }
+  } else if state.engine.tables.parts.is_empty() and archive.has_any(folder) {
+    fail lost_events("it's missing or empty, but this shop has a history")
+  }
+
+  (state, records)
+}
+
+// The same, even if one of the log's files is missing. The caller has to hold the folder's lock.
+fn read_before_opening(folder: Path) -> (State, Int) {
+  read_whole_log(folder) catch error.Error { cause: :missing, .. } {
+    // The missing file may be the one that isn't in use. An empty one lets the other be read.
+    stand_in = log_file(folder, if io.exists(log_file(folder, 0)) { 1 } else { 0 })
+    io.save_new_private(stand_in, [])
+    read_whole_log(folder) catch e {
+      io.remove(stand_in)
+      fail e
+    }
+  }
+}
+
+fn lost_events(reason: LogLine) -> error.Error {
+  error.failed(
+    error.any_text("the log has lost events: {reason}. Restore a backup"),
+    :damaged,
+    :app,
+  )
 }
 
 // A command that was killed may have left a record that can be read, but that a power cut would
 // undo. Opening the log sees to that, and only reading it doesn't.
 fn sync_log(folder: Path) {
   for number in 0..2 {
-    io.sync("{folder}/{log_name}.{number}") catch e {
+    io.sync(log_file(folder, number)) catch e {
       // An auditor's copy may be on a disk that can't be written or synced, such as a DVD.
       if e.reason is not :read_only | :unsupported | :invalid { fail e }
     }
   }
 }
 
+fn log_file(folder: Path, number: Int) -> Path { "{folder}/{log_name}.{number}" }
+
 fn has_log(folder: Path) -> Bool {
-  io.exists("{folder}/{log_name}.0") or io.exists("{folder}/{log_name}.1")
+  io.exists(log_file(folder, 0)) or io.exists(log_file(folder, 1))
 }
 
 // A mistyped folder mustn't quietly become a new, empty shop.
-fn require_log(folder: Path) {
-  if not has_log(folder) {
-    require_new(folder)
-    fail NoShop {}
-  }
-}
-
-// Checks a folder that has no log, or no parts in it. If it has archives, there was a shop here.
-fn require_new(folder: Path) {
-  if archive.has_any(folder) {
-    fail error.other("this shop has a history, but its log is missing or empty. Restore a backup")
-  }
+fn require_shop(folder: Path) {
+  if not (has_log(folder) or mark.exists(folder) or archive.has_any(folder)) { fail NoShop {} }
 }
 
 // A store that's open for changes. Other runs wait until it's dropped.
@@ -203,11 +235,12 @@ pub type Store {
   claim identical(audit.audited(@opened.engine, events_in(@logged)), some(@state.engine))
 
 claim never uses wal.BlockingLog.append except [Store.write]
-claim never uses Store.write except [Store.record]
+claim never uses Store.write except [Store.log_once]
+claim never uses Store.log_once except [Store.record]
 claim never uses wal.BlockingLog.checkpoint_if_due except [Store.checkpoint_if_due]
 
 pub fn open(folder: Path) -> Store {
-  require_log(folder)
+  require_shop(folder)
   store = open_or_create(folder)
   if store.state.engine.tables.parts.is_empty() { fail NoShop {} }
   store
@@ -216,11 +249,17 @@ pub fn open(folder: Path) -> Store {
 pub fn open_or_create(folder: Path, batch_size: Int = batch_bytes) -> Store {
   io.make_folders(folder)
   lock = io.lock("{folder}/")
-  if not has_log(folder) { require_new(folder) }  // Opening a missing log would create it.
 
-  var state = State {}
-  var log = wal.open_blocking(folder, log_name, saved => state.replay(saved))
-  if state.engine.tables.parts.is_empty() { require_new(folder) }
+  // Opening a log mends it, which would change one that has to be refused. So it's read first.
+  (state, records) = read_before_opening(folder)
+  var reopened = 0
+  var log = wal.open_blocking(folder, log_name, _ => {
+    reopened += 1
+    true
+  })
+
+  // A record whose sync failed can be read for a while, and then be gone.
+  if reopened != records { fail error.other("the log changed as it was being opened") }
   log.set_checkpoint_size(batch_size)
 
   // Otherwise a repeated command could report an event as recorded that a power cut would undo.
@@ -231,9 +270,20 @@ pub fn open_or_create(folder: Path, batch_size: Int = batch_bytes) -> Store {
   Store { folder, log, lock, max_recent_bytes: batch_size, opened: proof_only(state), state }
 }
 
+// Once this has succeeded, the event may be reported as recorded.
+pub fn Store.record(edit self, event: Event) {
+  proved require @state.engine.gave_ranking(event)
+
+  @log_once(event)
+
+  // This comes last, so that no crash leaves the mark ahead of the log. A repeat needs it too,
+  // since the first run may have stopped just here.
+  mark.save(@folder, mark.at_end_of(@state.archives, @state.recent))
+}
+
 // Makes the event durable, and then applies it. An event that's refused isn't logged, and nor is
 // one that only repeats what's been done.
-pub fn Store.record(edit self, event: Event) {
+fn Store.log_once(edit self, event: Event) {
   proved require @state.engine.gave_ranking(event)
 
   claim if succeeds { @state.engine.shows_done(event) }

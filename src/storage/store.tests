@@ -186,11 +186,13 @@ test "a shop that has archives but has lost its log is reported, and not started
   _ = record_a_long_history()
   io.remove("shop/log.0")
   io.remove("shop/log.1")
+  if each(true, false) { io.remove("shop/last-reported") }  // An older shop has none.
+  left = io.list_names("shop")
 
   expect read("shop") fails error.Error { .. }
   expect open("shop") fails error.Error { .. }
   expect open_or_create("shop") fails error.Error { .. }
-  expect io.list_names("shop") == ["history"]
+  expect io.list_names("shop") == left
 }
 
 type Loss = nothing | removed | cut(kept_bytes: Int)
@@ -212,6 +214,7 @@ test "whatever its log has lost, a shop with archives never looks new" {
 
   _ = take store
 
+  if each(true, false) { io.remove("shop/last-reported") }  // An older shop has none.
   losses: List<Loss> = [:nothing, :removed, :cut(0), :cut(8), :cut(40), :cut(300)]
   lose("shop/log.0", each(losses))
   lose("shop/log.1", each(losses))
