@@ -1,13 +1,16 @@
 # Notes
 
 ## Open questions about the spec
+- **Should a shop that has lost its whole log be rebuilt from its archives?** Now `accept-loss` begins
+  it again with nothing, and leaves the archives unused. They hold all but the newest events, but
+  after an earlier loss they can hold two histories, and only the log says which one was in use.
 - **Should a truck that's entered again be ranked again?** If its case is still open, with the same
   codes, `open` prints the first ranking and doesn't say that it's old. That makes `open` safe to
   repeat, but it can say "no candidate causes" after a repair has taught one. Withdrawing the case and
   opening another gives a new ranking.
 
 ## Rules that must always hold
-1. A learned count is a whole number, and never shrinks.
+1. A learned count is a whole number, and never shrinks, unless the shop accepts a loss (rule 11).
 2. A confirmed repair adds exactly one to each cell that it touches, and changes no other cell.
 3. A ranking lists each candidate cause exactly once, and never a likelier cause below a less likely
    one.
@@ -47,9 +50,11 @@
   refused. A part can't be removed, and gains a code only from a confirmed repair.
 - A starting count is at most 10^15, so that counts stay exact in the arithmetic.
 - A truck that has an open case gets another if its codes are different.
-- Only `describe` creates a shop's folder, and it won't start a shop where there are archives.
+- Only `describe` creates a shop's folder, and it won't start a shop where there are archives until
+  the loss of its log has been accepted.
 - A damaged or missing archive stops `history`, `explain` and `audit`, but not the daily commands.
 - A log that's damaged counts as having lost events. So does one that's missing or empty, if the shop
   has archives, and one with another history in it, however long.
+- `accept-loss` takes nothing from a shop that has no loss, and isn't listed in `history`.
 - An event has been reported once the command that records it, or a repeat of that, has succeeded.
   Commands that only read protect nothing, even if they show an event that a killed command left.

@@ -44,6 +44,11 @@ The file last-reported says how far the log had got. If the log lacks an event t
 recorded, as after a partial copy or when an older log is put back, every command says so, changes
 nothing and exits with 3. Put back the newest log.0 and log.1, if you have them.
 
+If there's no better copy, run `diagnoser accept-loss`. The shop goes on from what's left in the log,
+so the lost repairs are uncounted, and the lost cases' numbers go to other trucks. **If the log is
+empty, or too damaged to read, the shop begins again with no parts or cases.** Nothing is deleted: the
+archives stay in history/, and a damaged log is moved to a folder named damaged-TIME.
+
 Putting back a whole folder can't be noticed, since its last-reported comes back too. Nor can a loss
 while that file is missing. A shop from an earlier version gets it with its next event.
 

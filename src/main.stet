@@ -26,6 +26,7 @@ type Command =
   | history  // list everything that has been recorded
   | explain(case: Int)  // replay the history up to a case, and show why it was ranked as it was
   | audit  // replay the whole history, and check every ranking and count
+  | accept_loss  // go on with what's left of a log that has lost events, if there's no better copy
 
 data Arrival {
   truck: Truck,  // the truck's name or number
@@ -142,6 +143,7 @@ fn run(folder: Path, command: Command) -> Text {
     :history => history(folder)
     :explain(number) => explain(folder, number)
     :audit => audit_history(folder)
+    :accept_loss => report.accepted_loss(store.accept_loss(folder).engine)
   }
 }
 

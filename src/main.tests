@@ -256,6 +256,42 @@ test "a young shop whose log was emptied isn't taken for a new one" with scenari
   })
 }
 
+test "a shop that accepts its loss goes on, and is still protected" with scenarios {
+  with_old_log(() => {
+    expect run_command("accept-loss")
+      == printed("the shop goes on with 3 parts, and its next case is number 2")
+    copies = log_files()
+    expect run_command("confirm 1 turbo").exit_code == 0
+    expect run_command("audit").stdout.contains("1 confirmed, 0 withdrawn, 0 open")
+
+    for (path, contents) in copies { write_file(path, contents) }
+    expect_lost_events("audit")
+  })
+}
+
+test "a shop with nothing left of its log accepts that, and begins again" with scenarios {
+  with_open_case(() => {
+    write_file("data/log.0", "")
+    if each(true, false) { write_file("data/log.1", "") }
+    expect run_command("accept-loss").stdout
+      == "nothing is left of the log, so begin with describe\n"
+    expect run_command("describe more").stdout == "added 1 part, for a total of 1\n"
+    expect run_command("audit").exit_code == 0
+  })
+}
+
+test "whatever fails, a loss is accepted or still refused" with scenarios {
+  with_old_log(() => check_all_or_nothing("accept-loss", reads: ["tables", "cases", "audit"]))
+}
+
+test "whatever fails, accepting takes nothing from a shop that has no loss" with scenarios {
+  with_open_case(() => check_all_or_nothing("accept-loss", reads: ["tables", "cases", "audit"]))
+}
+
+test "accepting beside another command acts as if they took turns" with scenarios {
+  with_old_log(() => check_concurrent("accept-loss", "confirm 1 turbo", reads: ["tables", "cases"]))
+}
+
 test "a bad command line is refused" with scenarios {
   with_shop(() => {
     arguments = each(

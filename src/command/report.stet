@@ -3,7 +3,7 @@ pub module
 
 import unicode
 import engine/audit { Mismatch }
-import engine/engine { Case, Event, Refusal, Visit }
+import engine/engine { Case, Engine, Event, Refusal, Visit }
 import network/ranking { Factor }
 import network/tables { Tables }
 
@@ -123,6 +123,15 @@ pub fn passed_audit(cases: [Case]) -> Text {
     cases: {confirmed} confirmed, {withdrawn} withdrawn, {cases.size - confirmed - withdrawn} open
 
     """
+}
+
+pub fn accepted_loss(left: Engine) -> Text {
+  if left.tables.parts.is_empty() {
+    return "nothing is left of the log, so begin with describe\n"
+  }
+
+  parts = left.tables.parts.size.with_noun("part", "parts")
+  "the shop goes on with {parts}, and its next case is number {left.cases.size + 1}\n"
 }
 
 pub fn mismatch(found: Mismatch) -> Text {

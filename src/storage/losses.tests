@@ -20,6 +20,7 @@ type Step =
   | put_back(which_copy: u8, only: LogFile?)
   | cut(LogFile, kept_bytes: u16)
   | remove(LogFile)
+  | accept
 
 type Steps = List<Step> where it.size <= 16
 
@@ -84,6 +85,7 @@ fn record_arrival(truck: Int, batch_size: Int) -> Event {
 }
 
 fn record_description(batch_size: Int) {
+  _ = tasks.sleep(1s)
   var shop = store.open_or_create("shop", batch_size)
   shop.record(description())
 }
@@ -103,6 +105,17 @@ fn check_losses(steps: [Step], batch_size: Int, way: Way) {
         io.save(path_of(file), contents.first_items(Int(kept_bytes) % 1000))
       }
       :remove(file) => io.remove(path_of(file))
+      :accept => {
+        reported = surviving_events()
+        expect events(store.accept_loss("shop"), "shop") == reported
+        if reported.is_empty() {
+          record_description(batch_size)
+          reported.push(description())
+        }
+
+        // These may hold more than was accepted, which is no loss. Another test has forked logs.
+        copies = [log_files()]
+      }
     }
 
     is_whole = surviving_events() == reported
@@ -176,10 +189,33 @@ test "an event is protected once it's reported, even by a repeat of a command th
   }
 }
 
+test "accepting keeps the archives, and the files of a log that can't be read" {
+  record_description(2)
+  for truck in 1..=3 { _ = record_arrival(truck, 2) }
+  archives = io.list_names("shop/history")
+  for file in LogFile.all {
+    set_file(file, copy "junk that is longer than a header".repeat(9).bytes)
+  }
+
+  damaged = log_files()
+
+  expect store.accept_loss("shop").engine.tables.parts.is_empty()
+  aside =
+    io.list_names("shop").first_where(name => name.starts_with("damaged-")) else panic("it's kept")
+  expect LogFile.all.map(file => some(io.read("shop/{aside}/log.{Int(file)}"))) == damaged
+  expect io.list_names("shop/history") == archives
+
+  record_description(2)
+  expect events(store.read("shop"), "shop") == [description()]
+}
+
 test "a damaged mark isn't taken for a missing one" {
   record_description(300)
   io.save("shop/last-reported", io.read("shop/last-reported").first_items(each(0, 9)))
   expect_refusal(each(Way.all))
+
+  _ = store.accept_loss("shop")
+  expect events(store.read("shop"), "shop") == [description()]
 }
 
 test "a mark that this account may not write can still be replaced" {

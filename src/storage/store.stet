@@ -190,7 +190,9 @@ fn read_before_opening(folder: Path) -> (State, Int) {
 
 fn lost_events(reason: LogLine) -> error.Error {
   error.failed(
-    error.any_text("the log has lost events: {reason}. Restore a backup"),
+    error.any_text(
+      "the log has lost events: {reason}. Restore a backup, or see accept-loss in README.md"
+    ),
     :damaged,
     :app,
   )
@@ -253,7 +255,7 @@ pub fn open_or_create(folder: Path, batch_size: Int = batch_bytes) -> Store {
   // Opening a log mends it, which would change one that has to be refused. So it's read first.
   (state, records) = read_before_opening(folder)
   var reopened = 0
-  var log = wal.open_blocking(folder, log_name, _ => {
+  var log = open_log(folder, _ => {
     reopened += 1
     true
   })
@@ -261,13 +263,37 @@ pub fn open_or_create(folder: Path, batch_size: Int = batch_bytes) -> Store {
   // A record whose sync failed can be read for a while, and then be gone.
   if reopened != records { fail error.other("the log changed as it was being opened") }
   log.set_checkpoint_size(batch_size)
+  Store { folder, log, lock, max_recent_bytes: batch_size, opened: proof_only(state), state }
+}
 
-  // Otherwise a repeated command could report an event as recorded that a power cut would undo.
+fn open_log(folder: Path, replay: fn([u8]) -> Bool) -> wal.BlockingLog {
+  log = wal.open_blocking(folder, log_name, replay)
+
+  // Otherwise an event could be marked, or reported by a repeat, that a power cut would undo.
   if not log.is_ok() {
     fail error.other("the log can't be made safe after a crash. Is the disk full?")
   }
 
-  Store { folder, log, lock, max_recent_bytes: batch_size, opened: proof_only(state), state }
+  log
+}
+
+// Takes what's left of the log as the shop's whole history, and returns it. Nothing is left of a
+// log that can't be read, so its files are set aside.
+pub fn accept_loss(folder: Path) -> State {
+  require_shop(folder)
+  _lock = io.lock("{folder}/")
+  var state = State {}
+  _ = open_log(folder, saved => state.replay(saved)) catch error.Error { cause: :damaged, .. } {
+    state = State {}
+    aside: Path = "{folder}/damaged-{Clock.now().ms()}"
+    io.make_folders(aside)
+    for number in 0..2 {
+      io.rename(log_file(folder, number), "{aside}/{log_name}.{number}")
+    }
+  }
+
+  mark.save(folder, mark.at_end_of(state.archives, state.recent))
+  state
 }
 
 // Once this has succeeded, the event may be reported as recorded.

@@ -101,6 +101,7 @@ test "an event that's refused isn't logged" {
 test "a folder with no shop isn't mistaken for an empty one, or created" {
   expect read("typo") fails NoShop {}
   expect open("typo") fails NoShop {}
+  expect accept_loss("typo") fails NoShop {}
   expect not io.exists("typo")
 }
 
