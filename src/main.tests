@@ -119,6 +119,25 @@ test "a code that nobody described is learned from a repair" with scenarios {
   })
 }
 
+fn out_of_date(number: Int) -> Text {
+  "note: this ranking is out of date. For a new one, withdraw case {number} and open it again\n"
+}
+
+test "a truck that's entered again is told if its ranking is out of date" with scenarios {
+  with_shop(() => {
+    first = "case 1: truck T1, codes U0100\nno candidate causes\n"
+    unknown = "note: no part is known to raise U0100\n"
+    expect run_command("open --truck T1 U0100").stdout == first + unknown
+    expect run_command("open --truck T2 U0100").exit_code == 0
+    expect run_command("open --truck T1 U0100").stdout == first + unknown
+
+    expect run_command("confirm 2 battery").exit_code == 0
+    history = run_command("history")
+    expect run_command("open --truck T1 U0100") == CommandResult { stdout: first + out_of_date(1) }
+    expect run_command("history") == history
+  })
+}
+
 test "a case is listed until it ends, and ends only once" with scenarios {
   with_shop(() => {
     expect run_command("open --truck 'Unit 7' A").exit_code == 0
