@@ -138,6 +138,57 @@ test "a truck that's entered again is told if its ranking is out of date" with s
   })
 }
 
+type Code = a | b | c | z
+type PartName = valve | turbo | battery | pump | giant
+type Lesson = repair(PartName, Code) | describe_pump
+type Lessons = List<Lesson> where it.size <= 4
+
+fn teach(lesson: Lesson) {
+  match lesson {
+    :repair(part, code) => {
+      title = run_command("open --truck other {code.name}").stdout
+      _ = run_command("confirm {title.trim_prefix("case ").cut(':').0} {part.name}")
+    }
+    :describe_pump => expect run_command("describe more").exit_code == 0
+  }
+}
+
+// Splits what `open` prints, less its title, into the ranking and the notes.
+fn open_parts(truck: Str, codes: Str) -> (Text, Text) {
+  lines = run_command("open --truck {truck} {codes}").stdout.lines()[1..].map(line => "{line}\n")
+  (
+    lines.filter(line => not line.starts_with("note:")).join(""),
+    lines.filter(line => line.starts_with("note:")).join(""),
+  )
+}
+
+fn check_entering_again(codes: Str, lessons: [Lesson]) {
+  with_shop(() => {
+    // One repair of this part changes only the last digits of a probability.
+    write_file("giant", "giant 100000000000000 C=50000000000000")
+    expect run_command("describe giant").exit_code == 0
+    (recorded, _) = open_parts("T1", codes)
+    for at, lesson in lessons {
+      teach(lesson)
+      (today, notes) = open_parts("new-{at}", codes)
+      expect open_parts("T1", codes)
+        == (recorded, if today == recorded { notes } else { out_of_date(1) + notes })
+    }
+  })
+}
+
+test "a ranking is flagged just when a new truck would get another" (
+  first: Code,
+  second: Code,
+  lessons: Lessons,
+) with scenarios {
+  check_entering_again("{first.name} {second.name}", lessons)
+}
+
+test "a ranking is flagged even if only its last digits would change" with scenarios {
+  check_entering_again("C", [:repair(:valve, :a), :repair(:giant, :c)])
+}
+
 test "a case is listed until it ends, and ends only once" with scenarios {
   with_shop(() => {
     expect run_command("open --truck 'Unit 7' A").exit_code == 0
