@@ -4,10 +4,6 @@
 - **Should a shop that has lost its whole log be rebuilt from its archives?** Now `accept-loss` begins
   it again with nothing, and leaves the archives unused. They hold all but the newest events, but
   after an earlier loss they can hold two histories, and only the log says which one was in use.
-- **Should a truck that's entered again be ranked again?** If its case is still open, with the same
-  codes, `open` prints the first ranking and doesn't say that it's old. That makes `open` safe to
-  repeat, but it can say "no candidate causes" after a repair has taught one. Withdrawing the case and
-  opening another gives a new ranking.
 
 ## Rules that must always hold
 1. A learned count is a whole number, and never shrinks, unless the shop accepts a loss (rule 11).
@@ -49,7 +45,9 @@
 - A later description can add parts. If it changes a line that was already described, all of it is
   refused. A part can't be removed, and gains a code only from a confirmed repair.
 - A starting count is at most 10^15, so that counts stay exact in the arithmetic.
-- A truck that has an open case gets another if its codes are different.
+- A truck that has an open case gets another if its codes are different. With the same codes, it gets
+  the recorded ranking, and a note if today's would differ by even one bit. The note on unknown codes
+  comes after that, and goes by today's tables.
 - Only `describe` creates a shop's folder, and it won't start a shop where there are archives until
   the loss of its log has been accepted.
 - A damaged or missing archive stops `history`, `explain` and `audit`, but not the daily commands.

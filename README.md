@@ -32,7 +32,8 @@ Carry on with:
 The data is in ./data, or in `--data FOLDER`. Back up the whole folder while no command is running.
 Several people can run commands at once, though at first only the account that created the shop may
 use its files log.0 and log.1. If you don't know whether a command got through, run it again. A repeat
-records nothing, except that `open` starts a new case once the earlier one has ended.
+records nothing, except that `open` starts a new case once the earlier one has ended. Until then
+it prints the case's recorded ranking, with a note if today's tables would rank it differently.
 
 The exit code is 1 if a request is refused, 2 for a bad command line or description, 3 if the data
 can't be read or written, 4 if the work was done but its report couldn't be printed, and 5 if a

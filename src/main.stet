@@ -74,7 +74,9 @@ fn open_case(folder: Path, truck: Str, words: [VisibleWord]) -> Text {
   var shop = store.open(folder)
   shop.record(:opened(shop.state.engine.diagnose(truck, codes)))
   (number, visit) = shop.state.engine.find_open(truck, codes) else panic("the case was just opened")
-  report.diagnosis(number, visit) + report.unknown_codes(shop.state.engine.tables, codes)
+  var text = report.diagnosis(number, visit)
+  if not shop.state.engine.would_give(visit) { text.add(report.out_of_date(number)) }
+  text + report.unknown_codes(shop.state.engine.tables, codes)
 }
 
 fn confirm(folder: Path, number: Int, part: Str) -> Text {

@@ -59,6 +59,10 @@ pub fn diagnosis(number: Int, visit: Visit) -> Text {
   "{case_title(number, visit)}\n{causes}"
 }
 
+pub fn out_of_date(number: Int) -> Text {
+  "note: this ranking is out of date. For a new one, withdraw case {number} and open it again\n"
+}
+
 // Such a code is accepted, since a repair may teach it, but it's often a typing mistake.
 pub fn unknown_codes(learned: Tables, codes: Set<Text>) -> Text {
   unknown = codes.filter(code => not learned.parts.any((_, part) => part.links.has(code)))

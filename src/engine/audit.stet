@@ -1,7 +1,6 @@
 // Replays a history from its first event, and checks what was saved against the result.
 pub module
 
-import network/ranking { Cause }
 import ./engine { Engine, Event, Refusal }
 
 pub type Mismatch =
@@ -18,8 +17,7 @@ pub fn Replay.step(edit self, event: Event) fails Mismatch {
   claim succeeds == ((old @engine).gave_ranking(event) and (old @engine).refusal(event) is none)
   claim if succeeds { identical((old @engine).after(event), some(@engine)) }
 
-  if event is :opened(visit)
-      and not has_same_bits(visit.ranking, ranking.rank(@engine.tables, visit.codes)) {
+  if event is :opened(visit) and not @engine.would_give(visit) {
     fail Mismatch.ranking(@engine.cases.size + 1)
   }
 
@@ -46,12 +44,4 @@ pub fn Replay.finish(self, in_use: Engine) fails Mismatch {
   claim succeeds == @engine.is_identical(in_use)
 
   if not @engine.is_identical(in_use) { fail Mismatch.state }
-}
-
-fn has_same_bits(a: [Cause], b: [Cause]) -> Bool {
-  claim result == identical(a, b)
-
-  a.size == b.size and every i in 0..a.size {
-    a[i].part == b[i].part and a[i].probability.bits() == b[i].probability.bits()
-  }
 }

@@ -81,6 +81,21 @@ pub fn Engine.diagnose(self, truck: Str, codes: Set<Text>) -> Visit {
   Visit { truck, codes, ranking: ranking.rank(@tables, codes) }
 }
 
+// Returns true if the tables as they are now give just this visit's ranking.
+pub fn Engine.would_give(self, visit: Visit) -> Bool {
+  claim result == @gave_ranking(:opened(visit))
+
+  has_same_bits(visit.ranking, ranking.rank(@tables, visit.codes))
+}
+
+fn has_same_bits(a: [Cause], b: [Cause]) -> Bool {
+  claim result == identical(a, b)
+
+  a.size == b.size and every i in 0..a.size {
+    a[i].part == b[i].part and a[i].probability.bits() == b[i].probability.bits()
+  }
+}
+
 // Says that if the event opens a case, its ranking is the one that the tables give, to the last
 // bit.
 pub spec fn Engine.gave_ranking(self, event: Event) -> Bool {
