@@ -66,9 +66,12 @@ pub fn factors(part: Part, codes: Set<Text>) -> List<Factor> {
   found
 }
 
-// How often a ranking lists a part: once if it's known to raise one of the codes, or else never.
+// How often a ranking lists a part: once if it isn't retired and is known to raise one of the
+// codes, or else never.
 spec fn times_listed(tables: Tables, name: Str, codes: Set<Text>) -> Int {
-  if tables.parts.get(name) is some(part) and any code in codes { part.links.has(code) } {
+  if not tables.retired.has(name)
+      and tables.parts.get(name) is some(part)
+      and any code in codes { part.links.has(code) } {
     1
   } else {
     0
@@ -87,7 +90,7 @@ fn candidates(tables: Tables, codes: Set<Text>) -> List<Text> {
         == if _rest.has(other) { 0 } else { times_listed(tables, other, codes) }
     }
 
-    if codes.any(code => part.links.has(code)) { names.push(name) }
+    if codes.any(code => part.links.has(code)) and not tables.retired.has(name) { names.push(name) }
   }
 
   names
@@ -103,6 +106,7 @@ pub fn rank(tables: Tables, codes: Set<Text>) -> List<Cause> {
     result.count(cause => cause.part == name) == times_listed(tables, name, codes)
   }
 
+  claim every cause in result { not tables.retired.has(cause.part) }
   claim every i in 1..result.size { result[i - 1].probability >= result[i].probability }
 
   // Each probability comes from its own part's counts, as a share of all the candidates' weights.

@@ -115,6 +115,18 @@ test "matches Bayes' rule on the whole network" (
   }
 }
 
+test "once parts are retired, the others are ranked as if those had never been described" (
+  rows: List<Row>,
+  repairs: List<(PartName, List<Code>)>,
+  retired: List<PartName>,
+  active: List<Code>,
+) {
+  var network = generated_tables(rows, repairs)
+  for name in retired { network.retire(name.name) }
+  without = generated_tables(rows.filter(row => not retired.has(row.name)), repairs)
+  expect rank(network, code_set(active)) == rank(without, code_set(active))
+}
+
 test "the order of the codes doesn't change a bit" (rows: List<Row>, active: List<Code>) {
   network = generated_tables(rows, [])
   expect rank(network, code_set(active)) == rank(network, code_set(active.reversed()))

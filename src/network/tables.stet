@@ -50,8 +50,16 @@ fn Part.count_failure(edit self, codes: Set<Text>) {
 }
 
 // The parts are in the order in which they were described.
-pub type Tables { pub readonly parts: Map<Text, Part> = Map() }
+pub type Tables {
+  pub readonly parts: Map<Text, Part> = Map(),
+  pub readonly retired: Set<Text> = Set(),  // These keep their rows, but are no longer ranked.
+}
   claim every method { no_count_shrinks(old self, self) }
+
+  // Retiring is final.
+  claim every method {
+    every name in old @retired { @retired.has(name) }
+  }
 
 pub Tables is Bytes
 
@@ -91,6 +99,7 @@ pub fn Tables.new() -> Tables { Tables {} }
 // Adds the rows of new parts. A part that's here already keeps the row that it has.
 pub fn Tables.add_parts(edit self, parts: Map<Text, Part>) {
   claim has_parts_added(old self, self, parts)
+  claim identical(@retired, old @retired)
 
   for name, part in parts {
     if not @parts.has(name) { @parts[name] = part }
@@ -101,6 +110,16 @@ pub fn Tables.add_parts(edit self, parts: Map<Text, Part>) {
 pub fn Tables.learn(edit self, name: Str, codes: Set<Text>) {
   require @parts.has(name)
   claim has_one_more_repair(old self, self, name, codes)
+  claim identical(@retired, old @retired)
 
   @parts[name].count_failure(codes)
+}
+
+pub fn Tables.retire(edit self, name: Str) {
+  claim identical(@parts, old @parts)
+  claim every other: Text {
+    @retired.has(other) == (other == name or (old @retired).has(other))
+  }
+
+  @retired.add(name)
 }
