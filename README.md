@@ -24,10 +24,14 @@ Carry on with:
     diagnoser open --truck T22 P0299 P0401   # egr-valve is now at 11.0%
     diagnoser cases                          # the cases that are still open
     diagnoser withdraw 2
+    diagnoser retire boost-hose              # leaves it out of all later rankings
     diagnoser tables                         # the counts
     diagnoser history                        # every event, with its time
     diagnoser explain 2                      # the counts behind that ranking, as they were then
     diagnoser audit                          # replays everything, and compares it bit for bit
+
+A description can't be changed, since counts never shrink. If a line was mistyped, retire that part,
+and describe the right line under a new name. Retiring is final.
 
 The data is in ./data, or in `--data FOLDER`. Back up the whole folder while no command is running.
 Several people can run commands at once, though at first only the account that created the shop may

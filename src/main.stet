@@ -21,6 +21,7 @@ type Command =
   | open(codes: Codes, Arrival)  // open a case for a truck's active codes, and rank their causes
   | confirm(case: Int, part: Word)  // end a case with the part that was at fault, and learn from it
   | withdraw(case: Int)  // end a case without learning from it
+  | retire(part: Word)  // leave a part out of all later rankings. This can't be undone
   | cases  // list the cases that are still open
   | tables  // print the count tables
   | history  // list everything that has been recorded
@@ -91,6 +92,12 @@ fn withdraw(folder: Path, number: Int) -> Text {
   "case {number} is withdrawn\n"
 }
 
+fn retire(folder: Path, part: Str) -> Text {
+  var shop = store.open(folder)
+  shop.record(:retired(part))
+  "{part} is retired\n"
+}
+
 fn history(folder: Path) -> Text {
   var text = "", last_case = 0
   store.read(folder).each_entry(folder, entry => {
@@ -140,6 +147,7 @@ fn run(folder: Path, command: Command) -> Text {
     :open(codes, arrival) => open_case(folder, arrival.truck, codes)
     :confirm(number, part) => confirm(folder, number, names.part(part))
     :withdraw(number) => withdraw(folder, number)
+    :retire(part) => retire(folder, names.part(part))
     :cases => report.open_cases(store.read(folder).engine.cases)
     :tables => report.counts(store.read(folder).engine.tables)
     :history => history(folder)

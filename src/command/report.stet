@@ -12,6 +12,7 @@ pub fn refusal(reason: Refusal) -> Text {
     :described_differently(part) =>
       "{part} is already described differently, and only repairs can change its counts"
     :unknown_part(part) => "no part is named {part}"
+    :retired_part(part) => "{part} is retired, so no repair can be counted for it"
     :unknown_case(number) => "there's no case {number}"
     :already_confirmed(number, part) => "case {number} is already confirmed as {part}"
     :already_withdrawn(number) => "case {number} is already withdrawn"
@@ -21,7 +22,9 @@ pub fn refusal(reason: Refusal) -> Text {
 pub fn counts(learned: Tables) -> Text {
   var rows: List<List<Text>> = [["part", "failures", "code", "lit", "unlit"]]
   for name, part in learned.parts {
-    rows.push([name, "{part.failures}"])
+    var title: List<Text> = [name, "{part.failures}"]
+    if learned.retired.has(name) { title.extend(["", "", "", "retired"]) }
+    rows.push(title)
     for code, link in part.links {
       rows.push(
         ["", "", code, "{link.lit}", "{link.unlit}"] + if link.is_listed { [] } else { ["learned"] }
@@ -65,7 +68,11 @@ pub fn out_of_date(number: Int) -> Text {
 
 // Such a code is accepted, since a repair may teach it, but it's often a typing mistake.
 pub fn unknown_codes(learned: Tables, codes: Set<Text>) -> Text {
-  unknown = codes.filter(code => not learned.parts.any((_, part) => part.links.has(code)))
+  unknown = codes.filter(
+    code => not learned.parts.any(
+      (name, part) => part.links.has(code) and not learned.retired.has(name)
+    )
+  )
   if unknown.is_empty() {
     ""
   } else {
@@ -91,6 +98,7 @@ pub fn history_line(at: Moment, event: Event, last_case: Int) -> Text {
     :opened(visit) => "opened {case_title(last_case, visit)}"
     :confirmed(number, part) => "confirmed case {number} as {part}"
     :withdrawn(number) => "withdrew case {number}"
+    :retired(part) => "retired {part}"
   }
 
   "{at} {what}\n"

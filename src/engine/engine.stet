@@ -16,10 +16,12 @@ pub type Event =
   | opened(Visit)  // This takes the next case number.
   | confirmed(number: Int, part: Text)
   | withdrawn(number: Int)
+  | retired(part: Text)
 
 pub type Refusal =
   | described_differently(part: Text)
   | unknown_part(Text)
+  | retired_part(Text)
   | unknown_case(Int)
   | already_confirmed(number: Int, part: Text)
   | already_withdrawn(number: Int)
@@ -129,6 +131,7 @@ pub fn Engine.is_repeat(self, event: Event) -> Bool {
     :opened(visit) => @find_open(visit.truck, visit.codes) is not none
     :confirmed(number, part) => @case(number) is some(:confirmed(recorded)) and recorded == part
     :withdrawn(number) => @case(number) is some(:withdrawn)
+    :retired(part) => @tables.retired.has(part)
   }
 }
 
@@ -142,6 +145,7 @@ pub spec fn Engine.shows_done(self, event: Event) -> Bool {
     :confirmed(number, part) =>
       1 <= number <= @cases.size and @cases[number - 1] is :confirmed(found) and found == part
     :withdrawn(number) => 1 <= number <= @cases.size and @cases[number - 1] is :withdrawn
+    :retired(part) => @tables.retired.has(part)
   }
 }
 
@@ -175,6 +179,11 @@ fn Engine.refusal_to_close(self, number: Int) -> Refusal? {
   }
 }
 
+fn Engine.refusal_of_part(self, part: Str) -> Refusal? {
+  if not @tables.parts.has(part) { return :unknown_part(part) }
+  if @tables.retired.has(part) { :retired_part(part) } else { none }
+}
+
 // Returns the reason why `apply` would refuse the event, if there is one.
 pub fn Engine.refusal(self, event: Event) -> Refusal? {
   match event {
@@ -188,11 +197,9 @@ pub fn Engine.refusal(self, event: Event) -> Refusal? {
       none
     }
     :opened(_) => none
-    :confirmed(number, part) => {
-      @refusal_to_close(number)
-        else if @tables.parts.has(part) { none } else { :unknown_part(part) }
-    }
+    :confirmed(number, part) => @refusal_to_close(number) else @refusal_of_part(part)
     :withdrawn(number) => @refusal_to_close(number)
+    :retired(part) => @refusal_of_part(part)
   }
 }
 
@@ -205,10 +212,21 @@ pub fn Engine.apply(edit self, event: Event) fails Refusal {
       and is_remembered(event, old @descriptions, @descriptions)
   }
 
-  // An open case can always be withdrawn, or confirmed with any described part. No other case can.
+  // A part is retired only by its own event, and stays retired.
+  claim if succeeds {
+    every name: Text {
+      @tables.retired.has(name)
+        == ((old @tables).retired.has(name) or (event is :retired(part) and part == name))
+    }
+  }
+
+  claim if event is :retired(part) { succeeds == is_in_use(old @tables, part) }
+
+  // An open case can always be withdrawn, or confirmed with any part that's in use. No other case
+  // can.
   claim if event is :withdrawn(number) { succeeds == is_open(old @cases, number) }
   claim if event is :confirmed(number, part) {
-    succeeds == (is_open(old @cases, number) and (old @tables).parts.has(part))
+    succeeds == (is_open(old @cases, number) and is_in_use(old @tables, part))
   }
 
   // A truck is never turned away, and a description only if it differs from an earlier one.
@@ -230,6 +248,7 @@ pub fn Engine.apply(edit self, event: Event) fails Refusal {
       @cases[number - 1] = :confirmed(part)
     }
     :withdrawn(number) => @cases[number - 1] = :withdrawn
+    :retired(part) => @tables.retire(part)
   }
 }
 
@@ -244,12 +263,17 @@ spec fn is_open(cases: [Case], number: Int) -> Bool {
   1 <= number <= cases.size and cases[number - 1] is :open(_)
 }
 
+spec fn is_in_use(learned: Tables, part: Str) -> Bool {
+  learned.parts.has(part) and not learned.retired.has(part)
+}
+
 // Only a description adds parts. Only a confirmed repair changes a part's counts, and it counts the
 // codes of its own case.
 spec fn is_learned(event: Event, before: Engine, after: Engine) -> Bool {
   match event {
     :described(parts) => tables.has_parts_added(before.tables, after.tables, parts)
     :opened(_) | :withdrawn(_) => identical(after.tables, before.tables)
+    :retired(_) => identical(after.tables.parts, before.tables.parts)
     :confirmed(number, part) => 1 <= number <= before.cases.size
       and before.cases[number - 1] is :open(visit)
       and tables.has_one_more_repair(before.tables, after.tables, part, visit.codes)
@@ -259,7 +283,7 @@ spec fn is_learned(event: Event, before: Engine, after: Engine) -> Bool {
 // A case changes only when it is itself confirmed or withdrawn.
 spec fn is_tracked(event: Event, before: [Case], after: [Case]) -> Bool {
   match event {
-    :described(_) => identical(after, before)
+    :described(_) | :retired(_) => identical(after, before)
     :opened(visit) => identical(after, before + [Case.open(visit)])
     :confirmed(number, part) => is_open(before, number)
       and identical(after, before.with_item_at(number - 1, :confirmed(part)))

@@ -240,6 +240,7 @@ type Step =
   | arrive(truck: u8, codes: List<Code>)
   | confirm(u8, Repair)
   | withdraw(u8)
+  | retire(Repair)
   | restart
 
 fn event_for(step: Step, shop: Engine) -> Event? {
@@ -249,6 +250,7 @@ fn event_for(step: Step, shop: Engine) -> Event? {
       :opened(shop.diagnose("T{truck}", Set.of(codes.map(code => code.name.upper_ascii()))))
     :confirm(pick, repair) => :confirmed(Int(pick) % (shop.cases.size + 1), repair.name)
     :withdraw(pick) => :withdrawn(Int(pick) % (shop.cases.size + 1))
+    :retire(repair) => :retired(repair.name)
     :restart => none
   }
 }
