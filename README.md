@@ -35,7 +35,7 @@ and describe the right line under a new name. Retiring is final.
 
 The data is in ./data, or in `--data FOLDER`. Back up the whole folder while no command is running.
 Several people can run commands at once, though at first only the account that created the shop may
-use its files log.0 and log.1. If you don't know whether a command got through, run it again. A repeat
+use its files log.0 and log.1, and whoever records needs the right to write in the folder. If you don't know whether a command got through, run it again. A repeat
 records nothing, except that `open` starts a new case once the earlier one has ended. Until then
 it prints the case's recorded ranking, with a note if today's tables would rank it differently.
 
@@ -77,12 +77,13 @@ Proved, of the tables and cases:
 - A description adds just its new parts, each with the counts that it was given. Once it has been
   read, it's refused only if it differs from an earlier one.
 - A case changes only by being confirmed or withdrawn, and then never changes again. An open case can
-  always be withdrawn, or confirmed with any described part.
+  always be withdrawn, or confirmed with any described part that isn't retired, and with no other.
+- A part is retired only by its own event, and stays retired. Retiring changes no count and no case.
 
 Proved, of a ranking:
 - It lists each candidate exactly once and nothing else, in non-increasing order of probability. A
-  candidate is a part that `tables` shows with one of the codes. That a repair adds only its own codes
-  there is only tested.
+  candidate is a part that `tables` shows with one of the codes, and that isn't retired. That a repair
+  adds only its own codes there is only tested.
 - Each probability is its own part's weight, as a share of all the candidates' weights. That a weight
   is the one that "How it ranks" describes is only tested.
 - If there are any candidates, their probabilities add up to 1, to within about 5e-15 for each.
@@ -96,9 +97,13 @@ Proved, of the history:
 - Each ranking that's recorded has the bits that the tables of that time give, and `open` reports the
   one that's on record. An audit's replay accepts each recorded event and reaches the same tables and
   cases, and it rejects a ranking that differs by one bit.
+- `open` words its note on an old ranking just when today's tables don't give that ranking's bits.
 - `audit` passes only if its replay ends with the tables and cases that are in use. That it checks
   every ranking on the way is only tested.
 - Entries leave the log only after just those entries have been saved in an archive.
+- Recording succeeds only once last-reported has been saved, and that's saved only after the log has
+  accepted the event. A log is opened for recording only after it has passed the comparison with that
+  file. That the comparison notices every loss is only tested.
 
 Those proofs stop at the log library and the disk. They don't show that a write succeeds, that a
 restart is handed the records that were accepted, or that checkpoints and archives are put in place
@@ -113,11 +118,12 @@ for its own case.
 
 Only tested:
 - The probabilities follow Bayes' rule, a repair makes its part likelier for the same codes, and
-  equal probabilities are in the order of the description.
+  equal probabilities are in the order of the description. With a part retired, the others get just
+  the probabilities that they'd have without it.
 - A restart on the saved files gives identical probabilities and counts, and the whole history in
   order. Damage to the log or an archive is reported.
 - A shop is refused, and left unchanged, just when its log lacks a reported event, and never because
-  of a crash or a failed write.
+  of a crash or a failed write. `accept-loss` keeps all that can be read from the log.
 - A kill, a power cut or a failing disk leaves a change whole or absent, and loses none that was
   reported or shown. Commands that run at once act as if they took turns.
 - A shop that the first version wrote, which is kept in test/kept, still opens, passes its audit and

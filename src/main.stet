@@ -71,6 +71,15 @@ fn open_case(folder: Path, truck: Str, words: [VisibleWord]) -> Text {
     }
   }
 
+  // It's called out of date just when today's tables don't give its very bits.
+  claim if succeeds {
+    any store.Store.record(after, _) returned _ {
+      any report.diagnosis(_, shown) returned _ {
+        (report.out_of_date called) == not after.state.engine.gave_ranking(:opened(shown))
+      }
+    }
+  }
+
   codes = Set.of(words.map(word => names.code(word)).sorted())
   var shop = store.open(folder)
   shop.record(:opened(shop.state.engine.diagnose(truck, codes)))

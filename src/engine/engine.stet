@@ -69,6 +69,10 @@ pub proof fn copy_is_identical(a: Engine, b: Engine) {
   claim identical(a, b)
 
   maps_go_by_entries()
+  prove identical(a.tables.retired, b.tables.retired)
+  prove identical(a.tables.parts, b.tables.parts)
+  prove identical(a.descriptions, b.descriptions)
+  prove identical(a.cases, b.cases)
 }
 
 pub fn Engine.case(self, number: Int) -> read Case? {

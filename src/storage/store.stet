@@ -154,6 +154,20 @@ pub fn read(folder: Path) -> State {
 // Replays the log without changing it, and fails if it lacks an event that was reported. It also
 // returns the number of records.
 fn read_whole_log(folder: Path) -> (State, Int) {
+  // If the shop has a mark, the history that's returned is one that was found to reach it.
+  claim if succeeds {
+    any mark.load(_) returned found {
+      if found is some(reported) {
+        any mark.Mark.is_in(sought, _, archives, recent) returned is_found {
+          is_found
+            and identical(sought, reported)
+            and archives == result.0.archives
+            and identical(recent, result.0.recent)
+        }
+      }
+    }
+  }
+
   var state = State {}, records = 0
   if has_log(folder) {
     wal.read(folder, log_name, saved => {
@@ -239,6 +253,7 @@ pub type Store {
 claim never uses wal.BlockingLog.append except [Store.write]
 claim never uses Store.write except [Store.log_once]
 claim never uses Store.log_once except [Store.record]
+claim never uses mark.save except [Store.record, accept_loss]
 claim never uses wal.BlockingLog.checkpoint_if_due except [Store.checkpoint_if_due]
 
 pub fn open(folder: Path) -> Store {
@@ -249,6 +264,11 @@ pub fn open(folder: Path) -> Store {
 }
 
 pub fn open_or_create(folder: Path, batch_size: Int = batch_bytes) -> Store {
+  claim before open_log(_, _) { read_whole_log returned _ }
+  claim if succeeds {
+    any read_whole_log(_) returned whole { identical(result.state, whole.0) }
+  }
+
   io.make_folders(folder)
   lock = io.lock("{folder}/")
 
@@ -299,6 +319,22 @@ pub fn accept_loss(folder: Path) -> State {
 // Once this has succeeded, the event may be reported as recorded.
 pub fn Store.record(edit self, event: Event) {
   proved require @state.engine.gave_ranking(event)
+
+  // Nothing is logged but by that one call, whose claims say what it logs.
+  claim Store.log_once.calls.size == 1
+  claim before Store.log_once(shop, logged) {
+    identical(shop.state, old @state) and identical(logged, event)
+  }
+
+  claim if succeeds { @state.engine.shows_done(event) }
+
+  // The mark is never ahead of what the log has accepted, and no event is reported without one.
+  claim before mark.save(_, saved) {
+    last Store.log_once(after, _) returned _
+      and identical(saved, mark.at_end_of(after.state.archives, after.state.recent))
+  }
+
+  claim if succeeds { mark.save returned _ }
 
   @log_once(event)
 
