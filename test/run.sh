@@ -55,3 +55,29 @@ for report in report-1-1 report-2-30 report-4-60; do
   "$PROGRAM" explain "$(case_number "$report")" > explained
   head -n "$(wc -l < "$report")" explained | diff "$report" -
 done
+
+# An older log is refused, even from before an archive and a checkpoint, until the loss is accepted.
+mkdir copies
+cp data/log.* copies
+archives=$(ls data/history | wc -l)
+"$PROGRAM" retire part-1
+while [ "$(ls data/history | wc -l)" -lt $((archives + 2)) ]; do
+  "$PROGRAM" open --truck L $(seq -f 'P%g' 0 199) > later
+  [ "$(grep -c '%' later)" = 499 ]
+  "$PROGRAM" withdraw "$(case_number later)" > /dev/null
+done
+
+cp copies/* data
+cksum data/l* data/history/* > before
+for arguments in 'describe parts' 'open --truck L P1' 'retire part-2' cases history audit; do
+  code=0
+  "$PROGRAM" $arguments 2> refusal || code=$?
+  [ "$code" = 3 ]
+  grep -q 'the log has lost events' refusal
+done
+cksum data/l* data/history/* | diff before -
+
+"$PROGRAM" accept-loss
+"$PROGRAM" open --truck L P1 > /dev/null
+"$PROGRAM" audit > audit
+grep -q '^cases: 270 confirmed, 0 withdrawn, 1 open$' audit
