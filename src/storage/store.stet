@@ -202,11 +202,9 @@ fn read_before_opening(folder: Path) -> (State, Int) {
   }
 }
 
-fn lost_events(reason: LogLine) -> error.Error {
+fn lost_events(reason: error.Sentence) -> error.Error {
   error.failed(
-    error.any_text(
-      "the log has lost events: {reason}. Restore a backup, or see accept-loss in README.md"
-    ),
+    "the log has lost events: {reason}. Restore a backup, or see accept-loss in README.md",
     :damaged,
     :app,
   )
