@@ -51,8 +51,10 @@
 - Only `describe` creates a shop's folder, and it won't start a shop where there are archives until
   the loss of its log has been accepted.
 - A damaged or missing archive stops `history`, `explain` and `audit`, but not the daily commands.
+  They need the newest one only if a command stopped after writing it and before saving last-reported.
 - A log that's damaged counts as having lost events. So does one that's missing or empty, if the shop
-  has archives, and one with another history in it, however long.
+  has archives, and one with another history in it, however long. A damaged last-reported also stops
+  every command until `accept-loss`.
 - `accept-loss` takes nothing from a shop that has no loss, and isn't listed in `history`.
 - An event has been reported once the command that records it, or a repeat of that, has succeeded.
   Commands that only read protect nothing, even if they show an event that a killed command left.

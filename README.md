@@ -35,9 +35,11 @@ and describe the right line under a new name. Retiring is final.
 
 The data is in ./data, or in `--data FOLDER`. Back up the whole folder while no command is running.
 Several people can run commands at once, though at first only the account that created the shop may
-use its files log.0 and log.1, and whoever records needs the right to write in the folder. If you don't know whether a command got through, run it again. A repeat
-records nothing, except that `open` starts a new case once the earlier one has ended. Until then
-it prints the case's recorded ranking, with a note if today's tables would rank it differently.
+use its files log.0 and log.1. Whoever records also needs the right to write in the folder.
+
+If you don't know whether a command got through, run it again. A repeat records nothing, except that
+`open` starts a new case once the earlier one has ended. Until then it prints the case's recorded
+ranking, with a note if today's tables would rank it differently.
 
 The exit code is 1 if a request is refused, 2 for a bad command line or description, 3 if the data
 can't be read or written, 4 if the work was done but its report couldn't be printed, and 5 if a
@@ -97,13 +99,14 @@ Proved, of the history:
 - Each ranking that's recorded has the bits that the tables of that time give, and `open` reports the
   one that's on record. An audit's replay accepts each recorded event and reaches the same tables and
   cases, and it rejects a ranking that differs by one bit.
-- `open` words its note on an old ranking just when today's tables don't give that ranking's bits.
+- `open` finds a ranking out of date just when today's tables don't give its very bits. That it then
+  prints the note is only tested.
 - `audit` passes only if its replay ends with the tables and cases that are in use. That it checks
   every ranking on the way is only tested.
 - Entries leave the log only after just those entries have been saved in an archive.
-- Recording succeeds only once last-reported has been saved, and that's saved only after the log has
-  accepted the event. A log is opened for recording only after it has passed the comparison with that
-  file. That the comparison notices every loss is only tested.
+- Recording an event saves last-reported only once the event is in the log, and doesn't succeed
+  without saving it. If a shop has that file, its log is opened for recording only after passing the
+  comparison with it. That the comparison notices every loss is only tested.
 
 Those proofs stop at the log library and the disk. They don't show that a write succeeds, that a
 restart is handed the records that were accepted, or that checkpoints and archives are put in place
@@ -127,7 +130,8 @@ Only tested:
 - A kill, a power cut or a failing disk leaves a change whole or absent, and loses none that was
   reported or shown. Commands that run at once act as if they took turns.
 - A shop that the first version wrote, which is kept in test/kept, still opens, passes its audit and
-  prints the same reports. Generated shops' rankings have the bits that the first version gave.
+  prints the same reports, and so does one with retired parts.
+  Generated shops' rankings have the bits that the first version gave.
 - Reading descriptions and command lines, turning them into events, and the wording of what's printed.
 
 With 500 parts and 100,000 cases (330 MB), the daily commands took under 0.1 s, `history` and
