@@ -1,31 +1,36 @@
 # Notes
 
 ## Open questions about the spec
-- **Should a shop that has lost its whole log be rebuilt from its archives?** Now `accept-loss` begins
-  it again with nothing, and leaves the archives unused. They hold all but the newest events, but
-  after an earlier loss they can hold two histories, and only the log says which one was in use.
+None.
 
 ## Rules that must always hold
 1. A learned count is a whole number, and never shrinks, unless the shop accepts a loss (rule 11).
 2. A confirmed repair adds exactly one to each cell that it touches, and changes no other cell.
 3. A ranking lists each candidate cause exactly once, and never a likelier cause below a less likely
    one.
-4. Replaying the history after a restart gives the very same probabilities, bit for bit.
+4. Replaying the history after a restart gives the very same probabilities, bit for bit, for every
+   ranking and every reported pair.
 5. A case ends only by being confirmed or withdrawn, and only once, so no repair is counted twice.
 6. Whatever was reported as recorded survives a crash, and a crash never records half of a change.
 7. After a repair is confirmed, the next truck with the same codes never finds that part less
-   likely, apart from rounding in the last digit, unless the part is retired meanwhile.
+   likely, apart from rounding in the last digit, unless the part is retired meanwhile. After a
+   two-part repair, that holds for the sum of the two parts' probabilities, though one may fall.
 8. Each probability in a ranking belongs to the part that it's listed with, and together they add up
    to 1, apart from rounding.
 9. A shop's folder that any earlier version wrote still opens, and passes its audit.
-10. A retired part is in no later ranking. Retiring changes no count and no earlier ranking.
+10. A retired part is in no later ranking or pair. Retiring changes no count and no earlier ranking.
 11. While the rest of the folder is intact, no command runs on a log that lacks a reported event, or
     changes anything, until the loss is accepted. No crash or failed write causes that refusal.
+12. A two-part repair is counted once, for both parts or for neither, and never teaches a part a new
+    code.
 
 ## Other rules that a user would notice
 - A candidate cause is a part that isn't retired, and that the shop says can raise one of the active
-  codes, or that a confirmed repair has shown with one. The probabilities assume that exactly one
-  candidate failed, so a lone candidate gets 100%.
+  codes, or that a one-part repair has shown with one. The ranking assumes that exactly one candidate
+  failed, so a lone candidate gets 100%.
+- Two parts are always named in the order in which they were described. Equal pairs are listed in that
+  order too, by first part and then second. So that rounding decides neither a tie nor whether the
+  pairs reach 10%, numbers that differ by less than 1 part in 10^12 count as equal there.
 - An open case never expires. It stays on the list of open cases until it's confirmed or withdrawn.
 - A confirmation can't be undone, because that would shrink a count.
 - Codes are folded to upper case and parts to lower case (ASCII only). Each is one word, with no
@@ -35,19 +40,24 @@
 - The order of a case's codes doesn't matter, and a code that's entered twice counts once.
 - A code that no part is known to raise is accepted with a note, even if that leaves no candidates. A
   retired part isn't known to raise any.
-- Any described part that isn't retired can be confirmed, whether or not the ranking listed it. A
-  confirmation that was recorded before its part was retired can still be repeated.
+- Any described part that isn't retired can be confirmed, alone or with another, whether or not the
+  ranking listed it. A confirmation can be repeated with just the same parts, in either order, even
+  after one is retired. One that adds or drops a part is refused.
+- Naming one part twice, in any letter case, or naming three, is a bad command line.
+- A two-part repair goes by the codes that each part is known to raise when it's confirmed.
 - Retiring is final. The other parts' probabilities are then just what they'd be had that part never
   been described. Describing its line again adds nothing, and it still counts in `describe`'s total.
 - Causes whose probabilities are equal to the last digit are listed in the order in which their parts
   were described. Parts with the same counts can differ in that digit if their codes are in another
   order, and rule 9 keeps the arithmetic from changing.
 - A later description can add parts. If it changes a line that was already described, all of it is
-  refused. A part can't be removed, and gains a code only from a confirmed repair.
+  refused. A part can't be removed, and gains a code only from a one-part repair.
 - A starting count is at most 10^15, so that counts stay exact in the arithmetic.
 - A truck that has an open case gets another if its codes are different. With the same codes, it gets
-  the recorded ranking, and a note if today's would differ by even one bit. The note on unknown codes
-  comes after that, and goes by today's tables.
+  the recorded ranking and pairs, and a note if today's would differ by even one bit, or if the pairs
+  would appear or vanish. The note on unknown codes comes after that, and goes by today's tables.
+- A case that an earlier version opened has no pairs, and its audit asks for none. If it's entered
+  again when today's tables would list pairs, it gets the out-of-date note.
 - Only `describe` creates a shop's folder, and it won't start a shop where there are archives until
   the loss of its log has been accepted.
 - A damaged or missing archive stops `history`, `explain` and `audit`, but not the daily commands.
@@ -55,6 +65,8 @@
 - A log that's damaged counts as having lost events. So does one that's missing or empty, if the shop
   has archives, and one with another history in it, however long. A damaged last-reported also stops
   every command until `accept-loss`.
+- A shop isn't rebuilt from its archives. If its whole log is lost, `accept-loss` begins it again with
+  nothing, and leaves the archives unused.
 - `accept-loss` takes nothing from a shop that has no loss, and isn't listed in `history`.
 - An event has been reported once the command that records it, or a repeat of that, has succeeded.
   Commands that only read protect nothing, even if they show an event that a killed command left.
