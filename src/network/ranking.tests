@@ -1,4 +1,4 @@
-import ./tables { Count }
+import ./tables { Count, Pair }
 
 fn part(failures: Count, lit_counts: [(Str, Count)]) -> Part {
   var links = Map<Text, Link>()
@@ -147,5 +147,26 @@ test "a repair makes its part likelier for the same codes" (
 
     // Close to 1, the gain is smaller than a float's rounding.
     expect after > if before < 0.999999 { before } else { before - 1e-15 }
+  }
+}
+
+test "a two-part repair never makes its parts less likely together, for the same codes" (
+  rows: List<Row>,
+  repairs: List<(PartName, List<Code>)>,
+  active: List<Code>,
+) {
+  var network = generated_tables(rows, repairs)
+  codes = code_set(active)
+  described = network.parts.keys()
+  for at, first in described {
+    for second in described[at + 1..] {
+      before = rank(network, codes)
+      network.learn_pair(Pair { first, second }, codes)
+      after = rank(network, codes)
+
+      expect Set.of(names(after)) == Set.of(names(before))
+      expect probability_of(after, first) + probability_of(after, second)
+        >= probability_of(before, first) + probability_of(before, second) - 1e-15
+    }
   }
 }

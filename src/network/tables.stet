@@ -42,12 +42,34 @@ fn Part.count_failure(edit self, codes: Set<Text>) {
     if not @links.has(code) { @links[code] = @link(code) }
   }
 
+  @count_known_codes(codes)
+}
+
+// Says that `after` is `before` with one more failure counted, in which just those of `codes` that
+// it was known to raise were lit, and that it's known to raise the same codes as before.
+spec fn has_one_more_known_failure(before: Part, after: Part, codes: Set<Text>) -> Bool {
+  after.failures == before.failures + 1 and every code: Text {
+    is_lit = codes.has(code) and before.links.has(code)
+    after.links.has(code) == before.links.has(code)
+      and after.link(code).is_listed == before.link(code).is_listed
+      and after.link(code).lit == before.link(code).lit + (if is_lit { 1 } else { 0 })
+      and after.link(code).unlit == before.link(code).unlit + (if is_lit { 0 } else { 1 })
+  }
+}
+
+// Counts a failure without learning a new code from it.
+fn Part.count_known_codes(edit self, codes: Set<Text>) {
+  claim has_one_more_known_failure(old self, self, codes)
+
   for code, edit link in @links {
     if codes.has(code) { link.lit += 1 } else { link.unlit += 1 }
   }
 
   @failures += 1
 }
+
+// Two parts that failed together.
+pub data Pair { first: Text, second: Text } where first != second
 
 // The parts are in the order in which they were described.
 pub type Tables {
@@ -86,6 +108,24 @@ pub spec fn has_one_more_repair(
     }
 }
 
+// The same for a repair of two parts, neither of which learns a new code.
+pub spec fn has_one_more_pair_repair(
+  before: Tables,
+  after: Tables,
+  pair: Pair,
+  codes: Set<Text>,
+) -> Bool {
+  every name: Text {
+    if name == pair.first or name == pair.second {
+      before.parts.get(name) is some(was)
+        and after.parts.get(name) is some(now)
+        and has_one_more_known_failure(was, now, codes)
+    } else {
+      identical(after.parts.get(name), before.parts.get(name))
+    }
+  }
+}
+
 // Says that the parts of `before` keep their rows, that each new one of `added` has just the row
 // that it was given, and that there's no other part.
 pub spec fn has_parts_added(before: Tables, after: Tables, added: Map<Text, Part>) -> Bool {
@@ -113,6 +153,17 @@ pub fn Tables.learn(edit self, name: Str, codes: Set<Text>) {
   claim identical(@retired, old @retired)
 
   @parts[name].count_failure(codes)
+}
+
+// Counts one repair of two parts. Nobody knows which of them raised a code that neither was known
+// to, so neither learns it.
+pub fn Tables.learn_pair(edit self, pair: Pair, codes: Set<Text>) {
+  require @parts.has(pair.first), @parts.has(pair.second)
+  claim has_one_more_pair_repair(old self, self, pair, codes)
+  claim identical(@retired, old @retired)
+
+  @parts[pair.first].count_known_codes(codes)
+  @parts[pair.second].count_known_codes(codes)
 }
 
 pub fn Tables.retire(edit self, name: Str) {

@@ -39,3 +39,22 @@ test "adding a part again doesn't reset what it has learned" {
 
   expect tables.parts["pump"].failures == 5
 }
+
+test "a two-part repair lights just the codes that each part is known to raise" {
+  var tables = two_parts()
+  tables.learn_pair(Pair { first: "valve", second: "pump" }, Set.of(["A", "B", "C"]))
+
+  expect tables.parts["valve"]
+    == Part { failures: 11, links: Map.of_pairs([("A", listed(8, 3)), ("B", listed(1, 0))]) }
+  expect tables.parts["pump"] == Part { failures: 5, links: Map.of_pairs([("A", listed(2, 3))]) }
+}
+
+test "a code that one repair taught is known in a later two-part repair" {
+  var tables = two_parts()
+  tables.learn("pump", Set.of(["C"]))
+  tables.learn_pair(Pair { first: "valve", second: "pump" }, Set.of(["C"]))
+
+  expect tables.parts["pump"].link("C") == Link { is_listed: false, lit: 2, unlit: 4 }
+  expect tables.parts["valve"]
+    == Part { failures: 11, links: Map.of_pairs([("A", listed(7, 4)), ("B", listed(0, 1))]) }
+}
