@@ -17,9 +17,10 @@ data Options {
 }
 
 type Command =
-  | describe(file: cli.File)  // add the parts in a file of lines like: pump 12 P0087=9 P0191
+  | describe(file: cli.File)     // add the parts in a file of lines like: pump 12 P0087=9 P0191
   | open(codes: Codes, Arrival)  // open a case for a truck's active codes, and rank their causes
-  | confirm(case: Int, part: Word)  // end a case with the part that was at fault, and learn from it
+  // end a case with the one or two parts at fault, and learn from it
+  | confirm(case: Int, part: Word, other: Word?)
   | withdraw(case: Int)  // end a case without learning from it
   | retire(part: Word)  // leave a part out of all later rankings. This can't be undone
   | cases  // list the cases that are still open
@@ -95,6 +96,15 @@ fn confirm(folder: Path, number: Int, part: Str) -> Text {
   "case {number} is confirmed as {part}\n"
 }
 
+fn confirm_pair(folder: Path, number: Int, one: Str, other: Str) -> Text {
+  if one == other { fail BadInput { message: "{one} is named twice" } }
+
+  var shop = store.open(folder)
+  pair = shop.state.engine.tables.pair_of(one, other)
+  shop.record(:confirmed_pair(number, pair))
+  "case {number} is confirmed as {report.both(pair)}\n"
+}
+
 fn withdraw(folder: Path, number: Int) -> Text {
   var shop = store.open(folder)
   shop.record(:withdrawn(number))
@@ -154,7 +164,9 @@ fn run(folder: Path, command: Command) -> Text {
   match command {
     :describe(file) => describe(folder, file)
     :open(codes, arrival) => open_case(folder, arrival.truck, codes)
-    :confirm(number, part) => confirm(folder, number, names.part(part))
+    :confirm(number, part, none) => confirm(folder, number, names.part(part))
+    :confirm(number, part, some(other)) =>
+      confirm_pair(folder, number, names.part(part), names.part(other))
     :withdraw(number) => withdraw(folder, number)
     :retire(part) => retire(folder, names.part(part))
     :cases => report.open_cases(store.read(folder).engine.cases)

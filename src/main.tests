@@ -299,6 +299,7 @@ table Change      | arguments: Str {
   open            | "open --truck T2 A B"
   confirm         | "confirm 1 turbo"
   confirm_another | "confirm 1 valve"
+  confirm_pair    | "confirm 1 turbo valve"
   withdraw        | "withdraw 1"
   retire          | "retire turbo"
 }
@@ -307,6 +308,69 @@ fn with_open_case(scene: fn()) {
   with_shop(() => {
     expect run_command("open --truck T1 A B").exit_code == 0
     scene()
+  })
+}
+
+test "a two-part repair is one repair, in whichever order it's named" with scenarios {
+  with_open_case(() => {
+    confirmed = printed("case 1 is confirmed as valve and turbo")
+    expect run_command(each("confirm 1 Turbo valve", "confirm 1 valve TURBO")) == confirmed
+    expect run_command("retire valve").exit_code == 0
+    expect run_command("confirm 1 turbo valve") == confirmed
+    expect run_command("confirm 1 valve turbo") == confirmed
+    for arguments in ["confirm 1 turbo", "confirm 1 turbo battery", "withdraw 1"] {
+      expect run_command(arguments)
+        == complaint(1, "case 1 is already confirmed as valve and turbo")
+    }
+
+    expect run_command("tables") == printed("""
+      part     failures  code  lit  unlit
+      valve          19                    retired
+                         A      15      4
+      turbo           9
+                         A       5      4
+                         B       8      1
+      battery        50
+                         C       0      0
+      """)
+    expect run_command("history").stdout.lines()[2..].map(line => "{line.cut(' ').1 else ""}")
+      == ["confirmed case 1 as valve and turbo", "retired valve"]
+    expect run_command("audit").stdout.ends_with("cases: 1 confirmed, 0 withdrawn, 0 open\n")
+  })
+}
+
+test "two parts that weren't ranked can be confirmed, and learn no code" with scenarios {
+  with_shop(() => {
+    expect run_command("open --truck T1 Z").exit_code == 0
+    expect run_command("confirm 1 battery valve")
+      == printed("case 1 is confirmed as valve and battery")
+    expect run_command("open --truck T2 Z").stdout.contains("no candidate causes")
+  })
+}
+
+test "a two-part repair that's refused counts for neither part" with scenarios {
+  with_open_case(() => {
+    expect run_command("retire battery").exit_code == 0
+    expect run_command("open --truck T2 A").exit_code == 0
+    expect run_command("confirm 2 valve").exit_code == 0
+    expect run_command("open --truck T3 A").exit_code == 0
+    expect run_command("withdraw 3").exit_code == 0
+    reads = ["tables", "cases", "history"]
+    before = reads.map(arguments => run_command(arguments))
+
+    retired = complaint(1, "battery is retired, so no repair can be counted for it")
+    expect run_command("confirm 1 valve battery") == retired
+    expect run_command("confirm 1 battery valve") == retired
+    expect run_command("confirm 1 valve horn") == complaint(1, "no part is named horn")
+    expect run_command("confirm 1 horn valve") == complaint(1, "no part is named horn")
+    expect run_command("confirm 2 valve turbo")
+      == complaint(1, "case 2 is already confirmed as valve")
+    expect run_command("confirm 3 valve turbo") == complaint(1, "case 3 is already withdrawn")
+    expect run_command("confirm 4 valve turbo") == complaint(1, "there's no case 4")
+    expect run_command("confirm 1 valve Valve") == complaint(2, "valve is named twice")
+    expect run_command("confirm 2 valve valve") == complaint(2, "valve is named twice")
+    expect run_command("confirm 1 valve turbo battery").exit_code == 2
+    expect reads.map(arguments => run_command(arguments)) == before
   })
 }
 

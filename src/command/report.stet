@@ -5,7 +5,9 @@ import unicode
 import engine/audit { Mismatch }
 import engine/engine { Case, Engine, Event, Refusal, Visit }
 import network/ranking { Factor }
-import network/tables { Tables }
+import network/tables { Pair, Tables }
+
+pub fn both(pair: Pair) -> Text { "{pair.first} and {pair.second}" }
 
 pub fn refusal(reason: Refusal) -> Text {
   match reason {
@@ -15,6 +17,7 @@ pub fn refusal(reason: Refusal) -> Text {
     :retired_part(part) => "{part} is retired, so no repair can be counted for it"
     :unknown_case(number) => "there's no case {number}"
     :already_confirmed(number, part) => "case {number} is already confirmed as {part}"
+    :already_confirmed_pair(number, pair) => "case {number} is already confirmed as {both(pair)}"
     :already_withdrawn(number) => "case {number} is already withdrawn"
   }
 }
@@ -97,6 +100,7 @@ pub fn history_line(at: Moment, event: Event, last_case: Int) -> Text {
     :described(parts) => "described {parts.keys().join(" ")}"
     :opened(visit) => "opened {case_title(last_case, visit)}"
     :confirmed(number, part) => "confirmed case {number} as {part}"
+    :confirmed_pair(number, pair) => "confirmed case {number} as {both(pair)}"
     :withdrawn(number) => "withdrew case {number}"
     :retired(part) => "retired {part}"
   }
@@ -128,7 +132,7 @@ fn factor_row(factor: Factor) -> List<Text> {
 }
 
 pub fn passed_audit(cases: [Case]) -> Text {
-  confirmed = cases.count(case => case is :confirmed(_))
+  confirmed = cases.count(case => case is :confirmed(_) | :confirmed_pair(_))
   withdrawn = cases.count(case => case is :withdrawn)
   """
     every ranking and every count was reproduced bit for bit

@@ -4,12 +4,12 @@ pub module
 
 import bytes { Bytes }
 import network/ranking { Cause }
-import network/tables { Part, Tables }
+import network/tables { Pair, Part, Tables }
 
 // A truck's arrival, with the ranking that the technician was given.
 pub data Visit { truck: Text, codes: Set<Text>, ranking: List<Cause> }
 
-pub type Case = open(Visit) | confirmed(part: Text) | withdrawn
+pub type Case = open(Visit) | confirmed(part: Text) | withdrawn | confirmed_pair(Pair)
 
 pub type Event =
   | described(parts: Map<Text, Part>)
@@ -17,6 +17,7 @@ pub type Event =
   | confirmed(number: Int, part: Text)
   | withdrawn(number: Int)
   | retired(part: Text)
+  | confirmed_pair(number: Int, pair: Pair)
 
 pub type Refusal =
   | described_differently(part: Text)
@@ -24,6 +25,7 @@ pub type Refusal =
   | retired_part(Text)
   | unknown_case(Int)
   | already_confirmed(number: Int, part: Text)
+  | already_confirmed_pair(number: Int, pair: Pair)
   | already_withdrawn(number: Int)
 
 pub type Engine {
@@ -126,7 +128,8 @@ pub fn Engine.is_repeat(self, event: Event) -> Bool {
     every name, _ in parts { @tables.parts.has(name) }
   }
 
-  claim if result and event is :confirmed(number, _) | :withdrawn(number) {
+  claim if result
+      and event is :confirmed(number, _) | :confirmed_pair(number, _) | :withdrawn(number) {
     1 <= number <= @cases.size and not is_open(@cases, number)
   }
 
@@ -134,6 +137,8 @@ pub fn Engine.is_repeat(self, event: Event) -> Bool {
     :described(parts) => parts.all((name, part) => @descriptions.get(name) == part)
     :opened(visit) => @find_open(visit.truck, visit.codes) is not none
     :confirmed(number, part) => @case(number) is some(:confirmed(recorded)) and recorded == part
+    :confirmed_pair(number, pair) =>
+      @case(number) is some(:confirmed_pair(recorded)) and recorded == pair
     :withdrawn(number) => @case(number) is some(:withdrawn)
     :retired(part) => @tables.retired.has(part)
   }
@@ -148,6 +153,8 @@ pub spec fn Engine.shows_done(self, event: Event) -> Bool {
     :opened(visit) => any case in @cases { is_open_for(case, visit.truck, visit.codes) }
     :confirmed(number, part) =>
       1 <= number <= @cases.size and @cases[number - 1] is :confirmed(found) and found == part
+    :confirmed_pair(number, pair) =>
+      1 <= number <= @cases.size and @cases[number - 1] is :confirmed_pair(found) and found == pair
     :withdrawn(number) => 1 <= number <= @cases.size and @cases[number - 1] is :withdrawn
     :retired(part) => @tables.retired.has(part)
   }
@@ -179,6 +186,7 @@ fn Engine.refusal_to_close(self, number: Int) -> Refusal? {
   match @case(number) else return :unknown_case(number) {
     :open(_) => none
     :confirmed(part) => :already_confirmed(number, part)
+    :confirmed_pair(pair) => :already_confirmed_pair(number, pair)
     :withdrawn => :already_withdrawn(number)
   }
 }
@@ -202,6 +210,8 @@ pub fn Engine.refusal(self, event: Event) -> Refusal? {
     }
     :opened(_) => none
     :confirmed(number, part) => @refusal_to_close(number) else @refusal_of_part(part)
+    :confirmed_pair(number, pair) =>
+      @refusal_to_close(number) else @refusal_of_part(pair.first) else @refusal_of_part(pair.second)
     :withdrawn(number) => @refusal_to_close(number)
     :retired(part) => @refusal_of_part(part)
   }
@@ -226,11 +236,18 @@ pub fn Engine.apply(edit self, event: Event) fails Refusal {
 
   claim if event is :retired(part) { succeeds == is_in_use(old @tables, part) }
 
-  // An open case can always be withdrawn, or confirmed with any part that's in use. No other case
-  // can.
+  // An open case can always be withdrawn, or confirmed with any one or two parts that are in use.
+  // No other case can.
   claim if event is :withdrawn(number) { succeeds == is_open(old @cases, number) }
   claim if event is :confirmed(number, part) {
     succeeds == (is_open(old @cases, number) and is_in_use(old @tables, part))
+  }
+
+  claim if event is :confirmed_pair(number, pair) {
+    succeeds
+      == (is_open(old @cases, number)
+        and is_in_use(old @tables, pair.first)
+        and is_in_use(old @tables, pair.second))
   }
 
   // A truck is never turned away, and a description only if it differs from an earlier one.
@@ -250,6 +267,11 @@ pub fn Engine.apply(edit self, event: Event) fails Refusal {
       :open(visit) = @cases[number - 1] else panic("a case that isn't open is refused")
       @tables.learn(part, visit.codes)
       @cases[number - 1] = :confirmed(part)
+    }
+    :confirmed_pair(number, pair) => {
+      :open(visit) = @cases[number - 1] else panic("a case that isn't open is refused")
+      @tables.learn_pair(pair, visit.codes)
+      @cases[number - 1] = :confirmed_pair(pair)
     }
     :withdrawn(number) => @cases[number - 1] = :withdrawn
     :retired(part) => @tables.retire(part)
@@ -281,6 +303,9 @@ spec fn is_learned(event: Event, before: Engine, after: Engine) -> Bool {
     :confirmed(number, part) => 1 <= number <= before.cases.size
       and before.cases[number - 1] is :open(visit)
       and tables.has_one_more_repair(before.tables, after.tables, part, visit.codes)
+    :confirmed_pair(number, pair) => 1 <= number <= before.cases.size
+      and before.cases[number - 1] is :open(visit)
+      and tables.has_one_more_pair_repair(before.tables, after.tables, pair, visit.codes)
   }
 }
 
@@ -291,6 +316,8 @@ spec fn is_tracked(event: Event, before: [Case], after: [Case]) -> Bool {
     :opened(visit) => identical(after, before + [Case.open(visit)])
     :confirmed(number, part) => is_open(before, number)
       and identical(after, before.with_item_at(number - 1, :confirmed(part)))
+    :confirmed_pair(number, pair) => is_open(before, number)
+      and identical(after, before.with_item_at(number - 1, :confirmed_pair(pair)))
     :withdrawn(number) =>
       is_open(before, number) and identical(after, before.with_item_at(number - 1, :withdrawn))
   }

@@ -239,6 +239,7 @@ type Step =
   | describe_pump(Code)
   | arrive(truck: u8, codes: List<Code>)
   | confirm(u8, Repair)
+  | confirm_pair(u8, Repair)  // This part and the next one.
   | withdraw(u8)
   | retire(Repair)
   | restart
@@ -249,6 +250,10 @@ fn event_for(step: Step, shop: Engine) -> Event? {
     :arrive(truck, codes) =>
       :opened(shop.diagnose("T{truck}", Set.of(codes.map(code => code.name.upper_ascii()))))
     :confirm(pick, repair) => :confirmed(Int(pick) % (shop.cases.size + 1), repair.name)
+    :confirm_pair(pick, repair) => :confirmed_pair(
+      Int(pick) % (shop.cases.size + 1),
+      shop.tables.pair_of(repair.name, Repair.all[(Int(repair) + 1) % Repair.all.size].name),
+    )
     :withdraw(pick) => :withdrawn(Int(pick) % (shop.cases.size + 1))
     :retire(repair) => :retired(repair.name)
     :restart => none
