@@ -11,7 +11,7 @@ import ./weight { Weight }
 
 // The chance that a code is lit for a reason that has nothing to do with the failed part. Without
 // it, one stray code would rule out the real cause.
-const stray_chance = 0.01
+internal const stray_chance = 0.01
 
 pub type Probability = F64 where 0.0 <= it <= 1.0
 pub data Cause { part: Text, probability: Probability }
@@ -27,11 +27,11 @@ pub type Reason =
 
 // These two add up to 1. They follow Laplace's rule of succession, which adds two imagined failures
 // so that no rate is certain. A listed code is lit in one of those, and any other code in neither.
-fn lit_rate(link: Link) -> F64 {
+internal fn lit_rate(link: Link) -> F64 {
   rate(link.lit + if link.is_listed { 1 } else { 0 }, link)
 }
 
-fn unlit_rate(link: Link) -> F64 {
+internal fn unlit_rate(link: Link) -> F64 {
   rate(link.unlit + if link.is_listed { 1 } else { 2 }, link)
 }
 
@@ -78,7 +78,7 @@ spec fn times_listed(tables: Tables, name: Str, codes: Set<Text>) -> Int {
   }
 }
 
-fn candidates(tables: Tables, codes: Set<Text>) -> List<Text> {
+internal fn candidates(tables: Tables, codes: Set<Text>) -> List<Text> {
   claim every name: Text {
     result.count(each => each == name) == times_listed(tables, name, codes)
   }
@@ -96,7 +96,7 @@ fn candidates(tables: Tables, codes: Set<Text>) -> List<Text> {
   names
 }
 
-fn weight_of(part: Part, codes: Set<Text>) -> Weight {
+internal fn weight_of(part: Part, codes: Set<Text>) -> Weight {
   weight.product(factors(part, codes).map(factor => factor.value))
 }
 

@@ -32,6 +32,49 @@ internal fn product(factors: [F64]) -> Weight {
   Weight { value, scale }
 }
 
+// Brings a value that's within one step of a product's range back into it.
+fn normalized(value: F64, scale: Size) -> Weight {
+  if value < scale_step {
+    Weight { value: value / scale_step, scale: scale + 1 }
+  } else if value >= 1.0 and scale > 0 {
+    Weight { value: value * scale_step, scale: scale - 1 }
+  } else {
+    Weight { value, scale }
+  }
+}
+
+// Returns two weights as plain numbers, on the same scale.
+fn aligned(a: Weight, b: Weight) -> (F64, F64) {
+  if a.scale == b.scale { return (a.value, b.value) }
+
+  least = min(a.scale, b.scale)
+  (a.value * scale_step.powi(a.scale - least), b.value * scale_step.powi(b.scale - least))
+}
+
+// The factor is between 2^-256 and 2^63.
+internal fn Weight.times(self, factor: F64) -> Weight { normalized(@value * factor, @scale) }
+
+internal fn Weight.times_weight(self, other: Weight) -> Weight {
+  normalized(@value * other.value, @scale + other.scale)
+}
+
+internal fn Weight.plus(self, other: Weight) -> Weight {
+  (a, b) = aligned(self, other)
+  normalized(a + b, min(@scale, other.scale))
+}
+
+internal fn Weight.share_of(self, total: Weight) -> F64 {
+  (a, b) = aligned(self, total)
+  a / b
+}
+
+// Returns true if this weight is larger by more than rounding would explain. Equal weights can
+// differ in their last digits, since those depend on the order of the factors.
+internal fn Weight.exceeds(self, other: Weight) -> Bool {
+  (a, b) = aligned(self, other)
+  a > b * (1.0 + 1e-12)
+}
+
 fn least_scale(weights: [Weight]) -> Size {
   claim every weight in weights { result <= weight.scale }
   claim weights.is_empty() or any weight in weights { result == weight.scale }
@@ -105,4 +148,14 @@ test "products that are too small for a float keep their ratio" {
   halves = List.filled(5000, 0.5)
   expect shares([product([3.0] + halves), product(halves)]) == [0.75, 0.25]
   expect shares([product(halves), product([1.0])]) == [0.0, 1.0]
+}
+
+test "weights can be multiplied, added and compared across scales" {
+  halvings = each(0..=600)
+  small = product(List.filled(halvings, 0.5))
+  half = small.times(0.5)
+  expect half.plus(half) == small and half.times(2.0) == small
+  expect half.times_weight(half) == product(List.filled(2 * halvings + 2, 0.5))
+  expect half.share_of(half.plus(small)) == 1.0 / 3.0
+  expect small.exceeds(half) and not half.exceeds(small) and not small.exceeds(small)
 }
