@@ -76,7 +76,7 @@ fn open_case(folder: Path, truck: Str, words: [VisibleWord]) -> Text {
   claim if succeeds {
     any store.Store.record(after, _) returned _ {
       any report.diagnosis(_, shown) returned _ {
-        (report.out_of_date called) == not after.state.engine.gave_ranking(:opened(shown))
+        (report.out_of_date called) == not after.state.engine.shows_the_same(shown)
       }
     }
   }
@@ -86,7 +86,7 @@ fn open_case(folder: Path, truck: Str, words: [VisibleWord]) -> Text {
   shop.record(:opened(shop.state.engine.diagnose(truck, codes)))
   (number, visit) = shop.state.engine.find_open(truck, codes) else panic("the case was just opened")
   var text = report.diagnosis(number, visit)
-  if not shop.state.engine.would_give(visit) { text.add(report.out_of_date(number)) }
+  if not shop.state.engine.is_up_to_date(visit) { text.add(report.out_of_date(number)) }
   text + report.unknown_codes(shop.state.engine.tables, codes)
 }
 

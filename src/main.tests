@@ -339,6 +339,94 @@ test "a two-part repair is one repair, in whichever order it's named" with scena
   })
 }
 
+const truck_parts = """
+  egr-valve 18 P0401=14 P0404=9
+  turbo-actuator 8 P0299=7 P0401=4
+  boost-hose 12 P0299=11 P0101
+  fuel-pump 5 P0087=5
+  """
+
+fn with_truck_parts(scene: fn()) {
+  with_no_shop(() => {
+    write_file("truck-parts", truck_parts)
+    expect run_command("describe truck-parts").stdout == "added 4 parts, for a total of 4\n"
+    scene()
+  })
+}
+
+test "a truck with two failed parts is diagnosed, confirmed and learned from" with scenarios {
+  with_truck_parts(() => {
+    expect run_command("open --truck T1 P0299 P0401 P0404 U0100") == printed("""
+      case 1: truck T1, codes P0299 P0401 P0404 U0100
+      1.  egr-valve       66.1%  0.661125216025271
+      2.  turbo-actuator  33.4%  0.33376477071309013
+      3.  boost-hose       0.5%  0.005110013261638793
+      two parts may have failed: 79.8%
+        egr-valve and turbo-actuator: 47.8%
+        egr-valve and boost-hose: 31.7%
+        turbo-actuator and boost-hose: 0.2%
+      note: no part is known to raise U0100
+      """)
+    second = printed("""
+      case 2: truck T2, codes P0087 P0404
+      1.  fuel-pump  68.2%  0.6822922825855585
+      2.  egr-valve  31.8%  0.3177077174144415
+      two parts may have failed: 41.1%
+        egr-valve and fuel-pump: 41.1%
+      """)
+    expect run_command("open --truck T2 P0087 P0404") == second
+
+    expect run_command("confirm 1 Boost-Hose egr-valve")
+      == printed("case 1 is confirmed as egr-valve and boost-hose")
+    expect run_command("confirm 1 egr-valve")
+      == complaint(1, "case 1 is already confirmed as egr-valve and boost-hose")
+    expect run_command("tables") == printed("""
+      part            failures  code   lit  unlit
+      egr-valve             19
+                                P0401   15      4
+                                P0404   10      9
+      turbo-actuator         8
+                                P0299    7      1
+                                P0401    4      4
+      boost-hose            13
+                                P0299   12      1
+                                P0101    0      1
+      fuel-pump              5
+                                P0087    5      0
+      """)
+    expect run_command("open --truck T2 P0087 P0404")
+      == CommandResult { stdout: second.stdout + out_of_date(2) }
+    expect run_command("audit") == printed("""
+      every ranking and every count was reproduced bit for bit
+      cases: 1 confirmed, 0 withdrawn, 1 open
+      """)
+  })
+}
+
+// A part that isn't a candidate changes the pairs by its prior, and leaves the ranking as it is.
+test "a case is out of date when only its pairs would change, vanish or appear" with scenarios {
+  with_truck_parts(() => {
+    with_pairs = run_command("open --truck T1 P0087 P0404").stdout
+    write_file("horn", "horn {each(0, 1000)} H")
+    expect run_command("describe horn").exit_code == 0
+    expect run_command("open --truck T1 P0087 P0404").stdout == with_pairs + out_of_date(1)
+    expect run_command("retire horn").exit_code == 0
+    expect run_command("open --truck T1 P0087 P0404").stdout == with_pairs
+
+    write_file("lamp", "lamp 1000 L")
+    expect run_command("describe lamp").exit_code == 0
+    without = run_command("open --truck T2 P0087 P0404").stdout
+    expect without.lines()[1..] == with_pairs.lines()[1..3]
+
+    // Pairs that stay below 10% aren't shown, so a change in them is no news.
+    expect run_command("describe more").exit_code == 0
+    expect run_command("open --truck T2 P0087 P0404").stdout == without
+    expect run_command("retire lamp").exit_code == 0
+    expect run_command("open --truck T2 P0087 P0404").stdout == without + out_of_date(2)
+    expect run_command("audit").exit_code == 0
+  })
+}
+
 test "two parts that weren't ranked can be confirmed, and learn no code" with scenarios {
   with_shop(() => {
     expect run_command("open --truck T1 Z").exit_code == 0

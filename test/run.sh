@@ -63,7 +63,8 @@ archives=$(ls data/history | wc -l)
 "$PROGRAM" retire part-1
 while [ "$(ls data/history | wc -l)" -lt $((archives + 2)) ]; do
   "$PROGRAM" open --truck L $(seq -f 'P%g' 0 199) > later
-  [ "$(grep -c '%' later)" = 499 ]
+  [ "$(grep -c '^ *[0-9]*\. .*%' later)" = 499 ]
+  [ "$(grep -c '^  part-.* and part-.*%$' later)" = 3 ]
   "$PROGRAM" withdraw "$(case_number later)" > /dev/null
 done
 

@@ -44,16 +44,14 @@ fn case_title(number: Int, visit: Visit) -> Text {
   "case {number}: truck {visit.truck}, codes {code_list(visit)}"
 }
 
-// Each probability is printed twice: rounded, and with the digits that identify it to the last bit.
+fn percent(probability: F64) -> Text { "{(probability * 100.0).to_fixed(1)}%" }
+
+// Each cause's probability is printed twice: rounded, and with the digits that identify it to the
+// last bit.
 pub fn diagnosis(number: Int, visit: Visit) -> Text {
   var rows = List<List<Text>>()
   for at, cause in visit.ranking {
-    rows.push([
-      "{at + 1}.",
-      cause.part,
-      "{(cause.probability * 100.0).to_fixed(1)}%",
-      "{cause.probability}",
-    ])
+    rows.push(["{at + 1}.", cause.part, percent(cause.probability), "{cause.probability}"])
   }
 
   causes = if rows.is_empty() {
@@ -62,7 +60,17 @@ pub fn diagnosis(number: Int, visit: Visit) -> Text {
     unicode.format_table(rows, [:right, :left, :right])
   }
 
-  "{case_title(number, visit)}\n{causes}"
+  "{case_title(number, visit)}\n{causes}{pair_lines(visit)}"
+}
+
+fn pair_lines(visit: Visit) -> Text {
+  :likely(found) = visit.two_parts else return ""
+  var text = "two parts may have failed: {percent(found.total)}\n"
+  for each in found.likeliest {
+    text.add("  {both(each.pair)}: {percent(each.probability)}\n")
+  }
+
+  text
 }
 
 pub fn out_of_date(number: Int) -> Text {

@@ -3,11 +3,23 @@
 pub module
 
 import bytes { Bytes }
+import network/pairs { Pairs }
 import network/ranking { Cause }
 import network/tables { Pair, Part, Tables }
 
 // A truck's arrival, with the ranking that the technician was given.
-pub data Visit { truck: Text, codes: Set<Text>, ranking: List<Cause> }
+pub data Visit {
+  truck: Text,
+  codes: Set<Text>,
+  ranking: List<Cause>,
+  two_parts: TwoParts = :not_considered,
+}
+
+// What the technician was told about two parts having failed.
+pub type TwoParts =
+  | not_considered  // An earlier version opened the case.
+  | unlikely
+  | likely(Pairs)
 
 pub type Case = open(Visit) | confirmed(part: Text) | withdrawn | confirmed_pair(Pair)
 
@@ -84,16 +96,34 @@ pub fn Engine.case(self, number: Int) -> read Case? {
 // Ranks these codes by the tables as they are now.
 pub fn Engine.diagnose(self, truck: Str, codes: Set<Text>) -> Visit {
   claim result.truck == truck and identical(result.codes, codes)
-  claim @gave_ranking(:opened(result))
+  claim @gave_ranking(:opened(result)) and result.two_parts is not :not_considered
 
-  Visit { truck, codes, ranking: ranking.rank(@tables, codes) }
+  Visit { truck, codes, ranking: ranking.rank(@tables, codes), two_parts: @two_parts(codes) }
 }
 
-// Returns true if the tables as they are now give just this visit's ranking.
+fn Engine.two_parts(self, codes: Set<Text>) -> TwoParts {
+  claim result is not :not_considered
+
+  if pairs.rank(@tables, codes) is some(found) { :likely(found) } else { :unlikely }
+}
+
+// Returns true if the tables as they are now give just this visit's ranking, and its pairs if it
+// considered any.
 pub fn Engine.would_give(self, visit: Visit) -> Bool {
   claim result == @gave_ranking(:opened(visit))
 
   has_same_bits(visit.ranking, ranking.rank(@tables, visit.codes))
+    and (visit.two_parts is :not_considered
+      or has_same_pairs(visit.two_parts, @two_parts(visit.codes)))
+}
+
+// Returns true if a truck that arrived now would be shown just what this one was. That's stricter
+// than `would_give` only for a case that an earlier version opened.
+pub fn Engine.is_up_to_date(self, visit: Visit) -> Bool {
+  claim result == @shows_the_same(visit)
+
+  @would_give(visit)
+    and (visit.two_parts is not :not_considered or @two_parts(visit.codes) is :unlikely)
 }
 
 fn has_same_bits(a: [Cause], b: [Cause]) -> Bool {
@@ -104,18 +134,41 @@ fn has_same_bits(a: [Cause], b: [Cause]) -> Bool {
   }
 }
 
+fn has_same_pairs(a: TwoParts, b: TwoParts) -> Bool {
+  claim result == identical(a, b)
+
+  (:likely(x), :likely(y)) = (a, b) else return a == b
+  x.total.bits() == y.total.bits()
+    and x.likeliest.size == y.likeliest.size
+    and every i in 0..x.likeliest.size {
+      x.likeliest[i].pair == y.likeliest[i].pair
+        and x.likeliest[i].probability.bits() == y.likeliest[i].probability.bits()
+    }
+}
+
 // Says that if the event opens a case, its ranking is the one that the tables give, to the last
-// bit.
+// bit, and so are its pairs unless an earlier version opened it.
 pub spec fn Engine.gave_ranking(self, event: Event) -> Bool {
   if event is :opened(visit) {
     identical(@ranking_for(visit.codes), some(visit.ranking))
+      and (visit.two_parts is :not_considered
+        or identical(@two_parts_for(visit.codes), some(visit.two_parts)))
   } else {
     true
   }
 }
 
-// This is for claims, to which it's none if `rank` doesn't return.
+// Says that the tables give the visit's ranking and the pairs that it lists, to the last bit, and
+// no pairs if it lists none.
+pub spec fn Engine.shows_the_same(self, visit: Visit) -> Bool {
+  shown: TwoParts = if visit.two_parts is :likely(_) { visit.two_parts } else { :unlikely }
+  identical(@ranking_for(visit.codes), some(visit.ranking))
+    and identical(@two_parts_for(visit.codes), some(shown))
+}
+
+// These are for claims, to which they're none if `rank` doesn't return.
 fn Engine.ranking_for(self, codes: Set<Text>) -> List<Cause>? { ranking.rank(@tables, codes) }
+fn Engine.two_parts_for(self, codes: Set<Text>) -> TwoParts? { @two_parts(codes) }
 
 // Returns true if just what the event asks for has been done already. That lets someone who doesn't
 // know whether a command got through, as after a crash, safely run it again.

@@ -318,6 +318,9 @@ pub fn accept_loss(folder: Path) -> State {
 pub fn Store.record(edit self, event: Event) {
   proved require @state.engine.gave_ranking(event)
 
+  // An audit checks no pairs for a case that looks like an earlier version's.
+  proved require if event is :opened(visit) { visit.two_parts is not :not_considered }
+
   // Nothing is logged but by that one call, whose claims say what it logs.
   claim Store.log_once.calls.size == 1
   claim before Store.log_once(shop, logged) {
