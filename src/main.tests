@@ -403,6 +403,30 @@ test "a truck with two failed parts is diagnosed, confirmed and learned from" wi
   })
 }
 
+test "an auditor sees each listed pair's factors, as they were" with scenarios {
+  with_truck_parts(() => {
+    expect run_command("retire turbo-actuator").exit_code == 0
+    reported = run_command("open --truck T1 P0087 P0404 U0100").stdout
+    expect run_command("confirm 1 fuel-pump egr-valve").exit_code == 0
+    expect run_command("retire boost-hose").exit_code == 0
+
+    // By hand, the prior is 19 * 6 / (5 * 38), and the code P0087 gives 1 - 0.99 * 1/7.
+    explained = run_command("explain 1").stdout
+    (ranked, _) = reported.cut_text("note:")
+    expect ranked.contains("two parts may have failed") and explained.starts_with(ranked)
+    expect explained.ends_with("""
+
+      egr-valve and fuel-pump are weighted by the product of:
+        0.600000  prior           18 and 5 failures, each plus 1, over 5 times 38, the sum of the priors
+        0.250000  P0401 inactive  egr-valve: lit in 14, unlit in 4; fuel-pump: not a code of this part
+        0.505000  P0404 active    egr-valve: lit in 9, unlit in 9; fuel-pump: not a code of this part
+        0.858571  P0087 active    egr-valve: not a code of this part; fuel-pump: lit in 5, unlit in 0
+        0.010000  U0100 active    egr-valve: not a code of this part; fuel-pump: not a code of this part
+
+      """)
+  })
+}
+
 // A part that isn't a candidate changes the pairs by its prior, and leaves the ranking as it is.
 test "a case is out of date when only its pairs would change, vanish or appear" with scenarios {
   with_truck_parts(() => {

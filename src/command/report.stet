@@ -4,8 +4,9 @@ pub module
 import unicode
 import engine/audit { Mismatch }
 import engine/engine { Case, Engine, Event, Refusal, Visit }
+import network/pairs
 import network/ranking { Factor }
-import network/tables { Pair, Tables }
+import network/tables { Link, Pair, Tables }
 
 pub fn both(pair: Pair) -> Text { "{pair.first} and {pair.second}" }
 
@@ -116,12 +117,21 @@ pub fn history_line(at: Moment, event: Event, last_case: Int) -> Text {
   "{at} {what}\n"
 }
 
-// Shows a case's ranking, and the factors that the tables of that time gave each of its causes.
+// Shows a case's ranking, and the factors that the tables of that time gave each of its causes and
+// listed pairs.
 pub fn explanation(number: Int, visit: Visit, then: Tables) -> Text {
   var text = diagnosis(number, visit)
   for cause in visit.ranking {
     rows = ranking.factors(then.parts[cause.part], visit.codes).map(factor => factor_row(factor))
     text.add("\n{cause.part} is weighted by the product of:\n")
+    text.add(unicode.format_table(rows, [:left, :right]))
+  }
+
+  :likely(found) = visit.two_parts else return text
+  for each in found.likeliest {
+    rows =
+      pairs.factors(then, each.pair, visit.codes).map(factor => pair_factor_row(factor, each.pair))
+    text.add("\n{both(each.pair)} are weighted by the product of:\n")
     text.add(unicode.format_table(rows, [:left, :right]))
   }
 
@@ -131,9 +141,29 @@ pub fn explanation(number: Int, visit: Visit, then: Tables) -> Text {
 fn factor_row(factor: Factor) -> List<Text> {
   (subject, evidence) = match factor.reason {
     :prior(failures) => ("prior", "{failures.with_noun("failure", "failures")}, plus 1")
-    :active(code, link) => ("{code} active", "lit in {link.lit}, unlit in {link.unlit}")
-    :inactive(code, link) => ("{code} inactive", "lit in {link.lit}, unlit in {link.unlit}")
-    :stray(code) => ("{code} active", "not a code of this part")
+    :active(code, link) => ("{code} active", evidence_of(link))
+    :inactive(code, link) => ("{code} inactive", evidence_of(link))
+    :stray(code) => ("{code} active", evidence_of(none))
+  }
+
+  ["", factor.value.to_fixed(6), subject, evidence]
+}
+
+fn evidence_of(link: Link?) -> Text {
+  known = link else return "not a code of this part"
+  "lit in {known.lit}, unlit in {known.unlit}"
+}
+
+fn pair_factor_row(factor: pairs.Factor, pair: Pair) -> List<Text> {
+  (subject, evidence) = match factor.reason {
+    :prior(first, second, priors) => (
+      "prior",
+      "{first} and {second} failures, each plus 1, over {pairs.rarity} times {priors}, the sum of the priors",
+    )
+    :code(code, is_active, first, second) => (
+      "{code} {if is_active { "active" } else { "inactive" }}",
+      "{pair.first}: {evidence_of(first)}; {pair.second}: {evidence_of(second)}",
+    )
   }
 
   ["", factor.value.to_fixed(6), subject, evidence]

@@ -6,11 +6,11 @@
 pub module
 
 import ./ranking { Probability, stray_chance }
-import ./tables { Pair, Part, Tables }
+import ./tables { Link, Pair, Part, Tables }
 import ./weight { Weight }
 
 // Given one failed part, a second is this many times less likely than none.
-const rarity = 5
+pub const rarity = 5
 const least_reported_total = 0.1
 const most_listed = 3
 
@@ -18,6 +18,14 @@ pub data LikelyPair { pair: Pair, probability: Probability }
 
 // `total` is the probability of all the pairs, listed or not.
 pub data Pairs { total: Probability, likeliest: List<LikelyPair> }
+
+// One of the numbers whose product is a pair's weight, with the counts that it comes from.
+pub data Factor { reason: Reason, value: F64 }
+
+// A link is none if that part isn't known to raise the code.
+pub type Reason =
+  | prior(first_failures: Int, second_failures: Int, sum_of_priors: i128)
+  | code(code: Text, is_active: Bool, first: Link?, second: Link?)
 
 // It's an i128 because a few thousand of the largest starting counts would overflow an Int.
 fn sum_of_priors(tables: Tables) -> i128 {
@@ -27,6 +35,33 @@ fn sum_of_priors(tables: Tables) -> i128 {
   }
 
   sum
+}
+
+// Returns the factors of a pair's weight when just `codes` are active. An inactive code that
+// neither part raises gives 1, so it's left out.
+pub fn factors(tables: Tables, pair: Pair, codes: Set<Text>) -> List<Factor> {
+  first = tables.parts[pair.first]
+  second = tables.parts[pair.second]
+  priors = sum_of_priors(tables)
+  var found: List<Factor> = [
+    Factor {
+      reason: :prior(first.failures, second.failures, priors),
+      value: F64(first.failures + 1) * F64(second.failures + 1) / F64(rarity * priors),
+    },
+  ]
+  for code in Set.of(first.links.keys() + second.links.keys() + codes.keys()) {
+    unraised = chance_unraised(first, code) * chance_unraised(second, code)
+    found.push(Factor {
+      reason: :code(code, codes.has(code), first.links.get(code), second.links.get(code)),
+      value: if codes.has(code) { 1.0 - (1.0 - stray_chance) * unraised } else { unraised },
+    })
+  }
+
+  found
+}
+
+fn chance_unraised(part: Part, code: Str) -> F64 {
+  if part.links.get(code) is some(link) { ranking.unlit_rate(link) } else { 1.0 }
 }
 
 // There can be a great many pairs, so each one's weight isn't built from all its factors. It's the

@@ -1,4 +1,4 @@
-import ./tables { Count, Link }
+import ./tables { Count }
 
 // A part that was seen to raise each of its codes this often.
 fn part(failures: Count, lit: Count, codes: [Text]) -> Part {
@@ -150,7 +150,8 @@ test "matches the plain formula, over every pair" (rows: Rows, active: List<Code
 
   of_pairs = weights.values().sum()
   of_all = of_pairs + names.sum(name => plain_weight(network, [name], active))
-  found = rank(network, Set.of(active.map(code => "{code.name}"))) else {
+  codes = Set.of(active.map(code => "{code.name}"))
+  found = rank(network, codes) else {
     expect weights.is_empty() or of_pairs / of_all < 0.1
     return
   }
@@ -161,6 +162,10 @@ test "matches the plain formula, over every pair" (rows: Rows, active: List<Code
   for at, each in found.likeliest {
     expect (each.probability * of_all / weights[each.pair] - 1.0).abs() < 1e-11
     expect (heaviest_first[at] / weights[each.pair] - 1.0).abs() < 1e-11
+
+    var explained = 1.0
+    for factor in factors(network, each.pair, codes) { explained *= factor.value }
+    expect (explained / weights[each.pair] - 1.0).abs() < 1e-11
   }
 }
 
