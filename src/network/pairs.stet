@@ -135,6 +135,16 @@ fn weigh_pairs(candidates: [Candidate], code_count: Size) -> (List<Weighed>, Wei
 
 // Returns none if the pairs are too unlikely to report. Ties stay in the order of the tables.
 pub fn rank(tables: Tables, codes: Set<Text>) -> Pairs? {
+  // Only parts that the ranking lists are paired, so none is retired.
+  claim if result is some(found) {
+    every each in found.likeliest {
+      ranking.times_listed(tables, each.pair.first, codes) == 1
+        and ranking.times_listed(tables, each.pair.second, codes) == 1
+        and not tables.retired.has(each.pair.first)
+        and not tables.retired.has(each.pair.second)
+    }
+  }
+
   names = ranking.candidates(tables, codes)
   priors = sum_of_priors(tables)
   candidates = names.map(name => candidate(tables.parts[name], codes, priors))

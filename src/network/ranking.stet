@@ -68,7 +68,7 @@ pub fn factors(part: Part, codes: Set<Text>) -> List<Factor> {
 
 // How often a ranking lists a part: once if it isn't retired and is known to raise one of the
 // codes, or else never.
-spec fn times_listed(tables: Tables, name: Str, codes: Set<Text>) -> Int {
+internal spec fn times_listed(tables: Tables, name: Str, codes: Set<Text>) -> Int {
   if not tables.retired.has(name)
       and tables.parts.get(name) is some(part)
       and any code in codes { part.links.has(code) } {
