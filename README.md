@@ -30,6 +30,16 @@ Carry on with:
     diagnoser explain 2                      # the counts behind that ranking, as they were then
     diagnoser audit                          # replays everything, and compares it bit for bit
 
+If two parts may well have failed together, `open` says so after the ranking. On a new shop, the
+codes P0299 P0401 P0404 U0100 give:
+
+    two parts may have failed: 79.8%
+      egr-valve and turbo-actuator: 47.8%
+      egr-valve and boost-hose: 31.7%
+      turbo-actuator and boost-hose: 0.2%
+
+Whether or not it does, `diagnoser confirm CASE PART PART` records one repair of two parts.
+
 A description can't be changed, since counts never shrink. If a line was mistyped, retire that part,
 and describe the right line under a new name. Retiring is final.
 
@@ -39,7 +49,7 @@ use its files log.0 and log.1. Whoever records also needs the right to write in 
 
 If you don't know whether a command got through, run it again. A repeat records nothing, except that
 `open` starts a new case once the earlier one has ended. Until then it prints the case's recorded
-ranking, with a note if today's tables would rank it differently.
+ranking and pairs, with a note if today's tables would give others.
 
 The exit code is 1 if a request is refused, 2 for a bad command line or description, 3 if the data
 can't be read or written, 4 if the work was done but its report couldn't be printed, and 5 if a
@@ -70,25 +80,43 @@ A part's prior is in proportion to its failures plus 1. It raises a code at the 
 (lit + 1) / (lit + unlit + 2), without the 1 if the shop didn't list that code. Any code also has a 1%
 chance of being lit for an unrelated reason.
 
+### Two failed parts
+
+Every two candidates make a pair, whose weight is the product of:
+- the two priors, divided by 5 times the sum of the priors of all parts that aren't retired
+- for each code, 1 − 0.99q if it's active, and q if it isn't. q is (1 − one part's rate) × (1 − the
+  other's), with a rate of 0 where a part isn't known to raise the code.
+
+A pair's probability is its share of the weights of all pairs and all single candidates. If the pairs
+add up to 10% or more, `open` prints their total and the three likeliest. They don't change the
+ranking of single parts.
+
+A two-part repair touches both parts' failures. For each part, it touches the lit cell of each active
+code that the part is already known to raise, and the unlit cell of every other code.
+
 ## What's proved, and what's tested
 
 Proved, of the tables and cases:
 - Counts are whole numbers, and no event makes one smaller.
 - A confirmed repair adds exactly one to each cell that it touches, and changes no other. No other
   event changes a count of a part that's already described.
+- A two-part repair is counted for both parts or for neither, and teaches neither a new code.
 - A description adds just its new parts, each with the counts that it was given. Once it has been
   read, it's refused only if it differs from an earlier one.
 - A case changes only by being confirmed or withdrawn, and then never changes again. An open case can
-  always be withdrawn, or confirmed with any described part that isn't retired, and with no other.
+  always be withdrawn, or confirmed with any one or two described parts that aren't retired, and with
+  no other.
 - A part is retired only by its own event, and stays retired. Retiring changes no count and no case.
 
 Proved, of a ranking:
 - It lists each candidate exactly once and nothing else, in non-increasing order of probability. A
-  candidate is a part that `tables` shows with one of the codes, and that isn't retired. That a repair
-  adds only its own codes there is only tested.
+  candidate is a part that `tables` shows with one of the codes, and that isn't retired. That a one-part
+  repair adds only its own codes there is only tested.
 - Each probability is its own part's weight, as a share of all the candidates' weights. That a weight
   is the one that "How it ranks" describes is only tested.
 - If there are any candidates, their probabilities add up to 1, to within about 5e-15 for each.
+- Both parts of each listed pair are candidates, so neither is retired. Which pairs are listed, their
+  order and their probabilities are only tested.
 
 Proved, of the history:
 - When an event is recorded, either the log has accepted just that event, once, or the tables and
@@ -96,11 +124,13 @@ Proved, of the history:
 - Each log record, checkpoint and archive that's read gives just what was written, to the last bit.
 - Replaying the records that a command has logged, from where it began, gives the very state that it
   left. So no record is logged that a restart couldn't apply.
-- Each ranking that's recorded has the bits that the tables of that time give, and `open` reports the
-  one that's on record. An audit's replay accepts each recorded event and reaches the same tables and
-  cases, and it rejects a ranking that differs by one bit.
-- `open` finds a ranking out of date just when today's tables don't give its very bits. That it then
-  prints the note is only tested.
+- Each ranking that's recorded, and its pairs or lack of them, has the bits that the tables of that
+  time give, and `open` reports the one that's on record. An audit's replay accepts each recorded event
+  and reaches the same tables and cases. It rejects a ranking that differs by one bit, and pairs that
+  do, or are missing. It asks for no pairs of a case in an earlier version's format, which this
+  version never records.
+- `open` finds a ranking out of date just when today's tables don't give its very bits, or just the
+  pairs that it lists. That it then prints the note is only tested.
 - `audit` passes only if its replay ends with the tables and cases that are in use. That it checks
   every ranking on the way is only tested.
 - Entries leave the log only after just those entries have been saved in an archive.
@@ -115,14 +145,16 @@ cover calls that don't panic or run out of memory, and take two Maps with the sa
 order to be the same. They're about one version of the program.
 
 Checked at run time: each probability is from 0 to 1, each weight is in the range that the proof of
-their sum needs, each archive matches its checksum, and a checkpoint has a description for just the
-parts in its tables. `audit` works out every ranking again and compares its bits, and `explain` does so
-for its own case.
+their sum needs, a pair's two parts differ, each archive matches its checksum, and a checkpoint has a
+description for just the parts in its tables. `audit` works out every ranking and its pairs again and
+compares their bits, and `explain` does so for its own case.
 
 Only tested:
 - The probabilities follow Bayes' rule, a repair makes its part likelier for the same codes, and
   equal probabilities are in the order of the description. With a part retired, the others get just
   the probabilities that they'd have without it.
+- Pairs follow "Two failed parts", and so do the factors that `explain` shows. Equal pairs are in the
+  order of the description. A two-part repair never makes its parts less likely together.
 - A restart on the saved files gives identical probabilities and counts, and the whole history in
   order. Damage to the log or an archive is reported.
 - A shop is refused, and left unchanged, just when its log lacks a reported event, and never because
@@ -130,18 +162,19 @@ Only tested:
 - A kill, a power cut or a failing disk leaves a change whole or absent, and loses none that was
   reported or shown. Commands that run at once act as if they took turns.
 - A shop that the first version wrote, which is kept in test/kept, still opens, passes its audit and
-  prints the same reports, and so does one with retired parts.
+  prints the same reports, and so do one with retired parts and one with pairs.
   Generated shops' rankings have the bits that the first version gave.
 - Reading descriptions and command lines, turning them into events, and the wording of what's printed.
 
-With 500 parts and 100,000 cases (330 MB), the daily commands took under 0.1 s, `history` and
-`explain` 2 s, and `audit` about a minute, each in under 50 MB of memory.
+With 500 parts and 10,000 cases (22 MB), the daily commands took 0.02 s, `history` and `explain`
+0.1 s, and `audit` 3.5 s. With 500 candidates that each raise 200 active codes, `open` took 0.2 s. Its
+time grows with the square of the candidates, and was 5 s for 20,000.
 
 ## The code
 
 | Where | What |
 |-|-|
-| src/network | The count tables and the ranking |
+| src/network | The count tables, the ranking and the pairs |
 | src/engine | Cases, the events that change them, and the audit |
 | src/storage | The write-ahead log, its checkpoints, the archives of older history, and the mark in last-reported |
 | src/command, src/main.stet | Reading descriptions, wording reports, and the command line |
