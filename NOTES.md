@@ -1,7 +1,9 @@
 # Notes
 
 ## Open questions about the spec
-None.
+- May a new part be described under a name that another part used to have? The ticket on renaming
+  forbids that only for `rename`. For now it's refused for `describe` too, since the old name would
+  then mean two parts, and the first couldn't be renamed back.
 
 ## Rules that must always hold
 1. A learned count is a whole number, and never shrinks, unless the shop accepts a loss (rule 11).
@@ -23,6 +25,9 @@ None.
     changes anything, until the loss is accepted. No crash or failed write causes that refusal.
 12. A two-part repair is counted once, for both parts or for neither, and never teaches a part a new
     code.
+13. A rename changes only a name. The next truck gets the same probabilities, to the last digit and in
+    the same order, as it would have without it.
+14. No two parts ever have the same name.
 
 ## Other rules that a user would notice
 - A candidate cause is a part that isn't retired, and that the shop says can raise one of the active
@@ -47,6 +52,14 @@ None.
 - A two-part repair goes by the codes that each part is known to raise when it's confirmed.
 - Retiring is final. The other parts' probabilities are then just what they'd be had that part never
   been described. Describing its line again adds nothing, and it still counts in `describe`'s total.
+- A retired part can be renamed, and stays retired.
+- A case that was open before a rename shows the new name, in `cases` and when its truck is entered
+  again. The rename doesn't put it out of date. `history` and `explain` show the names of the time.
+- A confirmation or a retirement that's already recorded can be repeated under any name that the part
+  has had, and prints its present one. A repair that names one part by both its old and its new name
+  is refused for the old one, with exit 1.
+- A part's line counts as already described under any name that the part has had, so a description
+  that hasn't been corrected adds nothing. Any other line under one of those names is refused.
 - Causes whose probabilities are equal to the last digit are listed in the order in which their parts
   were described. Parts with the same counts can differ in that digit if their codes are in another
   order, and rule 9 keeps the arithmetic from changing.
