@@ -100,7 +100,7 @@ fn confirm_pair(folder: Path, number: Int, one: Str, other: Str) -> Text {
   if one == other { fail BadInput { message: "{one} is named twice" } }
 
   var shop = store.open(folder)
-  pair = shop.state.engine.tables.pair_of(one, other)
+  pair = shop.state.engine.pair_of(one, other)
   shop.record(:confirmed_pair(number, pair))
   "case {number} is confirmed as {report.both(pair)}\n"
 }

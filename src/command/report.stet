@@ -16,6 +16,8 @@ pub fn refusal(reason: Refusal) -> Text {
       "{part} is already described differently, and only repairs can change its counts"
     :unknown_part(part) => "no part is named {part}"
     :retired_part(part) => "{part} is retired, so no repair can be counted for it"
+    :former_name(name, current) => "{name} has been renamed, and is now {current}"
+    :name_taken(name) => "another part has or once had the name {name}"
     :unknown_case(number) => "there's no case {number}"
     :already_confirmed(number, part) => "case {number} is already confirmed as {part}"
     :already_confirmed_pair(number, pair) => "case {number} is already confirmed as {both(pair)}"
@@ -112,6 +114,7 @@ pub fn history_line(at: Moment, event: Event, last_case: Int) -> Text {
     :confirmed_pair(number, pair) => "confirmed case {number} as {both(pair)}"
     :withdrawn(number) => "withdrew case {number}"
     :retired(part) => "retired {part}"
+    :renamed(rename) => "renamed {rename.from} to {rename.to}"
   }
 
   "{at} {what}\n"

@@ -6,6 +6,7 @@ import bytes { Bytes }
 import network/pairs { Pairs }
 import network/ranking { Cause }
 import network/tables { Pair, Part, Tables }
+import ./naming { Names, Rename }
 
 // A truck's arrival, with the ranking that the technician was given.
 pub data Visit {
@@ -21,8 +22,10 @@ pub type TwoParts =
   | unlikely
   | likely(Pairs)
 
+// A case and its visit know each part by its key.
 pub type Case = open(Visit) | confirmed(part: Text) | withdrawn | confirmed_pair(Pair)
 
+// Apart from a visit, an event or a refusal has the names that people used at the time.
 pub type Event =
   | described(parts: Map<Text, Part>)
   | opened(Visit)  // This takes the next case number.
@@ -30,11 +33,14 @@ pub type Event =
   | withdrawn(number: Int)
   | retired(part: Text)
   | confirmed_pair(number: Int, pair: Pair)
+  | renamed(Rename)
 
 pub type Refusal =
   | described_differently(part: Text)
   | unknown_part(Text)
   | retired_part(Text)
+  | former_name(name: Text, current: Text)
+  | name_taken(Text)
   | unknown_case(Int)
   | already_confirmed(number: Int, part: Text)
   | already_confirmed_pair(number: Int, pair: Pair)
@@ -44,6 +50,7 @@ pub type Engine {
   pub readonly tables: Tables = Tables.new(),
   descriptions: Map<Text, Part> = Map(),  // Each part's row as it was before it learned anything.
   pub readonly cases: List<Case> = [],    // Cases are numbered from 1.
+  pub readonly names: Names = Names.new(),
 }
   claim every name, _ in @descriptions { @tables.parts.has(name) }
   claim every name, _ in @tables.parts { @descriptions.has(name) }
@@ -92,6 +99,30 @@ pub proof fn copy_is_identical(a: Engine, b: Engine) {
 pub fn Engine.case(self, number: Int) -> read Case? {
   if 1 <= number <= @cases.size { @cases[number - 1] } else { none }
 }
+
+// Returns the two names in the order in which their parts were described.
+pub fn Engine.pair_of(self, one: Str, other: Str) -> Pair {
+  require one != other
+  claim (result.first == one and result.second == other)
+    or (result.first == other and result.second == one)
+  claim if @has_part(one) and @has_part(other) and @names.key(one) != @names.key(other) {
+    @is_in_order(result)
+  }
+
+  if @place(one) is some(at) and @place(other) is some(other_at) and other_at < at {
+    Pair { first: other, second: one }
+  } else {
+    Pair { first: one, second: other }
+  }
+}
+
+spec fn Engine.is_in_order(self, pair: Pair) -> Bool {
+  @place(pair.first) is some(first) and @place(pair.second) is some(second) and first < second
+}
+
+// These two find the part that has or ever had the name.
+fn Engine.has_part(self, name: Str) -> Bool { @tables.parts.has(@names.key(name)) }
+fn Engine.place(self, name: Str) -> Int? { @tables.parts.position(@names.key(name)) }
 
 // Ranks these codes by the tables as they are now.
 pub fn Engine.diagnose(self, truck: Str, codes: Set<Text>) -> Visit {
@@ -171,14 +202,15 @@ fn Engine.ranking_for(self, codes: Set<Text>) -> List<Cause>? { ranking.rank(@ta
 fn Engine.two_parts_for(self, codes: Set<Text>) -> TwoParts? { @two_parts(codes) }
 
 // Returns true if just what the event asks for has been done already. That lets someone who doesn't
-// know whether a command got through, as after a crash, safely run it again.
+// know whether a command got through, as after a crash, safely run it again, even if one of its
+// parts has been renamed since.
 pub fn Engine.is_repeat(self, event: Event) -> Bool {
   claim result == @shows_done(event)
 
   // Nobody is told that a part was added while it's missing from the tables, or that a case has
   // ended while it's open.
   claim if result and event is :described(parts) {
-    every name, _ in parts { @tables.parts.has(name) }
+    every name, _ in parts { @has_part(name) }
   }
 
   claim if result
@@ -187,13 +219,16 @@ pub fn Engine.is_repeat(self, event: Event) -> Bool {
   }
 
   match event {
-    :described(parts) => parts.all((name, part) => @descriptions.get(name) == part)
+    :described(parts) => parts.all((name, part) => @descriptions.get(@names.key(name)) == part)
     :opened(visit) => @find_open(visit.truck, visit.codes) is not none
-    :confirmed(number, part) => @case(number) is some(:confirmed(recorded)) and recorded == part
-    :confirmed_pair(number, pair) =>
-      @case(number) is some(:confirmed_pair(recorded)) and recorded == pair
+    :confirmed(number, part) =>
+      @case(number) is some(:confirmed(recorded)) and recorded == @names.key(part)
+    :confirmed_pair(number, pair) => @case(number) is some(:confirmed_pair(recorded))
+      and recorded.first == @names.key(pair.first)
+      and recorded.second == @names.key(pair.second)
     :withdrawn(number) => @case(number) is some(:withdrawn)
-    :retired(part) => @tables.retired.has(part)
+    :retired(part) => @tables.retired.has(@names.key(part))
+    :renamed(rename) => @names.is_latest(rename)
   }
 }
 
@@ -201,15 +236,19 @@ pub fn Engine.is_repeat(self, event: Event) -> Bool {
 pub spec fn Engine.shows_done(self, event: Event) -> Bool {
   match event {
     :described(parts) => every name, part in parts {
-      @descriptions.get(name) is some(first) and first == part
+      @descriptions.get(@names.key(name)) is some(first) and first == part
     }
     :opened(visit) => any case in @cases { is_open_for(case, visit.truck, visit.codes) }
-    :confirmed(number, part) =>
-      1 <= number <= @cases.size and @cases[number - 1] is :confirmed(found) and found == part
-    :confirmed_pair(number, pair) =>
-      1 <= number <= @cases.size and @cases[number - 1] is :confirmed_pair(found) and found == pair
+    :confirmed(number, part) => 1 <= number <= @cases.size
+      and @cases[number - 1] is :confirmed(found)
+      and found == @names.key(part)
+    :confirmed_pair(number, pair) => 1 <= number <= @cases.size
+      and @cases[number - 1] is :confirmed_pair(found)
+      and found.first == @names.key(pair.first)
+      and found.second == @names.key(pair.second)
     :withdrawn(number) => 1 <= number <= @cases.size and @cases[number - 1] is :withdrawn
-    :retired(part) => @tables.retired.has(part)
+    :retired(part) => @tables.retired.has(@names.key(part))
+    :renamed(rename) => @names.latest.get(@names.key(rename.to)) is some(last) and last == rename
   }
 }
 
@@ -238,15 +277,28 @@ pub fn Engine.find_open(self, truck: Str, codes: Set<Text>) -> (Int, Visit)? {
 fn Engine.refusal_to_close(self, number: Int) -> Refusal? {
   match @case(number) else return :unknown_case(number) {
     :open(_) => none
-    :confirmed(part) => :already_confirmed(number, part)
-    :confirmed_pair(pair) => :already_confirmed_pair(number, pair)
+    :confirmed(part) => :already_confirmed(number, @names.current(part))
+    :confirmed_pair(pair) => :already_confirmed_pair(number, @names.current_pair(pair))
     :withdrawn => :already_withdrawn(number)
   }
 }
 
-fn Engine.refusal_of_part(self, part: Str) -> Refusal? {
-  if not @tables.parts.has(part) { return :unknown_part(part) }
-  if @tables.retired.has(part) { :retired_part(part) } else { none }
+// Returns none if a part is now named this.
+fn Engine.refusal_of_name(self, name: Str) -> Refusal? {
+  if not @has_part(name) { return :unknown_part(name) }
+  current = @names.current(name)
+  if current != name { :former_name(name, current) } else { none }
+}
+
+fn Engine.refusal_of_part(self, name: Str) -> Refusal? {
+  if @refusal_of_name(name) is some(reason) { return reason }
+  if @tables.retired.has(@names.key(name)) { :retired_part(name) } else { none }
+}
+
+fn Engine.refusal_to_rename(self, rename: Rename) -> Refusal? {
+  if @refusal_of_name(rename.from) is some(reason) { return reason }
+  is_taken = @has_part(rename.to) and @names.key(rename.to) != @names.key(rename.from)
+  if is_taken { :name_taken(rename.to) } else { none }
 }
 
 // Returns the reason why `apply` would refuse the event, if there is one.
@@ -254,8 +306,8 @@ pub fn Engine.refusal(self, event: Event) -> Refusal? {
   match event {
     :described(parts) => {
       for name, part in parts {
-        if @descriptions.get(name) is some(first) and first != part {
-          return :described_differently(name)
+        if @descriptions.get(@names.key(name)) is some(first) and first != part {
+          return @refusal_of_name(name) else :described_differently(name)
         }
       }
 
@@ -267,6 +319,7 @@ pub fn Engine.refusal(self, event: Event) -> Refusal? {
       @refusal_to_close(number) else @refusal_of_part(pair.first) else @refusal_of_part(pair.second)
     :withdrawn(number) => @refusal_to_close(number)
     :retired(part) => @refusal_of_part(part)
+    :renamed(rename) => @refusal_to_rename(rename)
   }
 }
 
@@ -275,59 +328,67 @@ pub fn Engine.apply(edit self, event: Event) fails Refusal {
   claim if succeeds { @shows_done(event) }
   claim if succeeds {
     is_learned(event, old self, self)
-      and is_tracked(event, old @cases, @cases)
-      and is_remembered(event, old @descriptions, @descriptions)
+      and is_tracked(event, old @names, old @cases, @cases)
+      and is_remembered(event, old @names, old @descriptions, @descriptions)
   }
 
   // A part is retired only by its own event, and stays retired.
   claim if succeeds {
-    every name: Text {
-      @tables.retired.has(name)
-        == ((old @tables).retired.has(name) or (event is :retired(part) and part == name))
+    every key: Text {
+      @tables.retired.has(key)
+        == ((old @tables).retired.has(key)
+          or (event is :retired(part) and (old @names).key(part) == key))
     }
   }
 
-  claim if event is :retired(part) { succeeds == is_in_use(old @tables, part) }
+  claim if event is :retired(part) { succeeds == is_in_use(old self, part) }
 
   // An open case can always be withdrawn, or confirmed with any one or two parts that are in use.
   // No other case can.
   claim if event is :withdrawn(number) { succeeds == is_open(old @cases, number) }
   claim if event is :confirmed(number, part) {
-    succeeds == (is_open(old @cases, number) and is_in_use(old @tables, part))
+    succeeds == (is_open(old @cases, number) and is_in_use(old self, part))
   }
 
   claim if event is :confirmed_pair(number, pair) {
     succeeds
       == (is_open(old @cases, number)
-        and is_in_use(old @tables, pair.first)
-        and is_in_use(old @tables, pair.second))
+        and is_in_use(old self, pair.first)
+        and is_in_use(old self, pair.second))
   }
 
   // A truck is never turned away, and a description only if it differs from an earlier one.
   claim if event is :opened(_) { succeeds }
   claim if event is :described(parts) {
-    succeeds == every name, part in parts { ((old @descriptions).get(name) else part) == part }
+    succeeds == every name, part in parts {
+      ((old @descriptions).get((old @names).key(name)) else part) == part
+    }
   }
 
   if @refusal(event) is some(reason) { fail reason }
   match event {
     :described(parts) => {
-      @tables.add_parts(parts)
-      for name, part in parts { @descriptions[name] = part }
+      // A line under a name that a rename gave is that of a part that's here already.
+      keyed = parts.filter((name, _) => not @names.keys.has(name))
+      @tables.add_parts(keyed)
+      for key, part in keyed { @descriptions[key] = part }
     }
     :opened(visit) => @cases.push(:open(visit))
     :confirmed(number, part) => {
       :open(visit) = @cases[number - 1] else panic("a case that isn't open is refused")
-      @tables.learn(part, visit.codes)
-      @cases[number - 1] = :confirmed(part)
+      key = @names.key(part)
+      @tables.learn(key, visit.codes)
+      @cases[number - 1] = :confirmed(key)
     }
     :confirmed_pair(number, pair) => {
       :open(visit) = @cases[number - 1] else panic("a case that isn't open is refused")
-      @tables.learn_pair(pair, visit.codes)
-      @cases[number - 1] = :confirmed_pair(pair)
+      keys = @names.key_pair(pair)
+      @tables.learn_pair(keys, visit.codes)
+      @cases[number - 1] = :confirmed_pair(keys)
     }
     :withdrawn(number) => @cases[number - 1] = :withdrawn
-    :retired(part) => @tables.retire(part)
+    :retired(part) => @tables.retire(@names.key(part))
+    :renamed(rename) => @names.rename(rename)
   }
 }
 
@@ -342,45 +403,75 @@ spec fn is_open(cases: [Case], number: Int) -> Bool {
   1 <= number <= cases.size and cases[number - 1] is :open(_)
 }
 
-spec fn is_in_use(learned: Tables, part: Str) -> Bool {
-  learned.parts.has(part) and not learned.retired.has(part)
+// Says that a part is now named this.
+spec fn is_named(shop: Engine, name: Str) -> Bool {
+  shop.tables.parts.has(shop.names.key(name)) and shop.names.current(name) == name
+}
+
+spec fn is_in_use(shop: Engine, name: Str) -> Bool {
+  is_named(shop, name) and not shop.tables.retired.has(shop.names.key(name))
 }
 
 // Only a description adds parts. Only a confirmed repair changes a part's counts, and it counts the
 // codes of its own case.
 spec fn is_learned(event: Event, before: Engine, after: Engine) -> Bool {
   match event {
-    :described(parts) => tables.has_parts_added(before.tables, after.tables, parts)
-    :opened(_) | :withdrawn(_) => identical(after.tables, before.tables)
+    :described(parts) => every name: Text {
+      identical(
+        after.tables.parts.get(name),
+        before.tables.parts.get(name) else line_for_key(parts, before.names, name),
+      )
+    }
+    :opened(_) | :withdrawn(_) | :renamed(_) => identical(after.tables, before.tables)
     :retired(_) => identical(after.tables.parts, before.tables.parts)
     :confirmed(number, part) => 1 <= number <= before.cases.size
       and before.cases[number - 1] is :open(visit)
-      and tables.has_one_more_repair(before.tables, after.tables, part, visit.codes)
+      and tables.has_one_more_repair(
+        before.tables,
+        after.tables,
+        before.names.key(part),
+        visit.codes,
+      )
     :confirmed_pair(number, pair) => 1 <= number <= before.cases.size
       and before.cases[number - 1] is :open(visit)
-      and tables.has_one_more_pair_repair(before.tables, after.tables, pair, visit.codes)
+      and tables.has_one_more_pair_repair(
+        before.tables,
+        after.tables,
+        before.names.key_pair(pair),
+        visit.codes,
+      )
   }
 }
 
+// A line under a name that a rename gave describes no new part.
+spec fn line_for_key(parts: Map<Text, Part>, names: Names, key: Str) -> Part? {
+  if names.keys.has(key) { none } else { parts.get(key) }
+}
+
 // A case changes only when it is itself confirmed or withdrawn.
-spec fn is_tracked(event: Event, before: [Case], after: [Case]) -> Bool {
+spec fn is_tracked(event: Event, names: Names, before: [Case], after: [Case]) -> Bool {
   match event {
-    :described(_) | :retired(_) => identical(after, before)
+    :described(_) | :retired(_) | :renamed(_) => identical(after, before)
     :opened(visit) => identical(after, before + [Case.open(visit)])
     :confirmed(number, part) => is_open(before, number)
-      and identical(after, before.with_item_at(number - 1, :confirmed(part)))
+      and identical(after, before.with_item_at(number - 1, :confirmed(names.key(part))))
     :confirmed_pair(number, pair) => is_open(before, number)
-      and identical(after, before.with_item_at(number - 1, :confirmed_pair(pair)))
+      and identical(after, before.with_item_at(number - 1, :confirmed_pair(names.key_pair(pair))))
     :withdrawn(number) =>
       is_open(before, number) and identical(after, before.with_item_at(number - 1, :withdrawn))
   }
 }
 
 // Only a description changes what's remembered of the descriptions, and only for its own parts.
-spec fn is_remembered(event: Event, before: Map<Text, Part>, after: Map<Text, Part>) -> Bool {
+spec fn is_remembered(
+  event: Event,
+  names: Names,
+  before: Map<Text, Part>,
+  after: Map<Text, Part>,
+) -> Bool {
   if event is :described(parts) {
     every name: Text {
-      identical(after.get(name), parts.get(name) else before.get(name))
+      identical(after.get(name), line_for_key(parts, names, name) else before.get(name))
     }
   } else {
     identical(after, before)

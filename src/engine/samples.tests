@@ -1,6 +1,7 @@
 // A small shop, for the tests of the engine and of what's built on it.
 import network/tables { Count, Link, Part }
 import ./engine { Engine, Event }
+import ./naming { Rename }
 
 pub fn part(failures: Count, codes: [Str]) -> Part {
   Part {
@@ -12,5 +13,7 @@ pub fn part(failures: Count, codes: [Str]) -> Part {
 pub fn description() -> Event {
   :described(Map.of_pairs([("valve", part(5, ["A"])), ("turbo", part(2, ["A", "B"]))]))
 }
+
+pub fn renaming(from: Str, to: Str) -> Event { :renamed(Rename { from, to }) }
 
 pub fn arrival(shop: Engine, codes: [Text]) -> Event { :opened(shop.diagnose("T1", Set.of(codes))) }

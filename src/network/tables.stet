@@ -136,28 +136,6 @@ pub spec fn has_parts_added(before: Tables, after: Tables, added: Map<Text, Part
 
 pub fn Tables.new() -> Tables { Tables {} }
 
-// Returns the two parts in the order of their description.
-pub fn Tables.pair_of(self, one: Str, other: Str) -> Pair {
-  require one != other
-  claim (result.first == one and result.second == other)
-    or (result.first == other and result.second == one)
-  claim if @parts.has(one) and @parts.has(other) { @is_in_order(result) }
-
-  if @parts.position(one) is some(at)
-      and @parts.position(other) is some(other_at)
-      and other_at < at {
-    Pair { first: other, second: one }
-  } else {
-    Pair { first: one, second: other }
-  }
-}
-
-spec fn Tables.is_in_order(self, pair: Pair) -> Bool {
-  @parts.position(pair.first) is some(first)
-    and @parts.position(pair.second) is some(second)
-    and first < second
-}
-
 // Adds the rows of new parts. A part that's here already keeps the row that it has.
 pub fn Tables.add_parts(edit self, parts: Map<Text, Part>) {
   claim has_parts_added(old self, self, parts)

@@ -252,7 +252,7 @@ fn event_for(step: Step, shop: Engine) -> Event? {
     :confirm(pick, repair) => :confirmed(Int(pick) % (shop.cases.size + 1), repair.name)
     :confirm_pair(pick, repair) => :confirmed_pair(
       Int(pick) % (shop.cases.size + 1),
-      shop.tables.pair_of(repair.name, Repair.all[(Int(repair) + 1) % Repair.all.size].name),
+      shop.pair_of(repair.name, Repair.all[(Int(repair) + 1) % Repair.all.size].name),
     )
     :withdraw(pick) => :withdrawn(Int(pick) % (shop.cases.size + 1))
     :retire(repair) => :retired(repair.name)
