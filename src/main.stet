@@ -8,6 +8,7 @@ import command/names { Truck, VisibleWord, Word }
 import command/report
 import engine/audit { Replay }
 import engine/engine
+import engine/naming { Rename }
 import storage/store
 
 // Ranks the likely causes of a truck's fault codes, and learns from confirmed repairs.
@@ -23,6 +24,7 @@ type Command =
   | confirm(case: Int, part: Word, other: Word?)
   | withdraw(case: Int)  // end a case without learning from it
   | retire(part: Word)  // leave a part out of all later rankings. This can't be undone
+  | rename(old: Word, new: VisibleWord)  // change a part's name, and keep all that it has learned
   | cases  // list the cases that are still open
   | tables  // print the count tables
   | history  // list everything that has been recorded
@@ -65,17 +67,20 @@ fn describe(folder: Path, file: cli.File) -> Text {
 }
 
 fn open_case(folder: Path, truck: Str, words: [VisibleWord]) -> Text {
-  // The ranking that's shown is the one that's on record for that case of this truck.
-  claim before report.diagnosis(number, shown) {
+  // The ranking that's shown is the one that's on record for that case of this truck, with today's
+  // names.
+  claim before report.diagnosis(number, shown, shown_names) {
     shown.truck == truck and any store.Store.record(after, _) returned _ {
-      after.state.engine.case(number) is some(:open(recorded)) and identical(shown, recorded)
+      after.state.engine.case(number) is some(:open(recorded))
+        and identical(shown, recorded)
+        and identical(shown_names, after.state.engine.names)
     }
   }
 
   // It's called out of date just when today's tables don't give its very bits.
   claim if succeeds {
     any store.Store.record(after, _) returned _ {
-      any report.diagnosis(_, shown) returned _ {
+      any report.diagnosis(_, shown, _) returned _ {
         (report.out_of_date called) == not after.state.engine.shows_the_same(shown)
       }
     }
@@ -85,7 +90,7 @@ fn open_case(folder: Path, truck: Str, words: [VisibleWord]) -> Text {
   var shop = store.open(folder)
   shop.record(:opened(shop.state.engine.diagnose(truck, codes)))
   (number, visit) = shop.state.engine.find_open(truck, codes) else panic("the case was just opened")
-  var text = report.diagnosis(number, visit)
+  var text = report.diagnosis(number, visit, shop.state.engine.names)
   if not shop.state.engine.is_up_to_date(visit) { text.add(report.out_of_date(number)) }
   text + report.unknown_codes(shop.state.engine.tables, codes)
 }
@@ -93,7 +98,7 @@ fn open_case(folder: Path, truck: Str, words: [VisibleWord]) -> Text {
 fn confirm(folder: Path, number: Int, part: Str) -> Text {
   var shop = store.open(folder)
   shop.record(:confirmed(number, part))
-  "case {number} is confirmed as {part}\n"
+  "case {number} is confirmed as {shop.state.engine.names.current(part)}\n"
 }
 
 fn confirm_pair(folder: Path, number: Int, one: Str, other: Str) -> Text {
@@ -102,7 +107,7 @@ fn confirm_pair(folder: Path, number: Int, one: Str, other: Str) -> Text {
   var shop = store.open(folder)
   pair = shop.state.engine.pair_of(one, other)
   shop.record(:confirmed_pair(number, pair))
-  "case {number} is confirmed as {report.both(pair)}\n"
+  "case {number} is confirmed as {report.both(shop.state.engine.names.current_pair(pair))}\n"
 }
 
 fn withdraw(folder: Path, number: Int) -> Text {
@@ -114,7 +119,17 @@ fn withdraw(folder: Path, number: Int) -> Text {
 fn retire(folder: Path, part: Str) -> Text {
   var shop = store.open(folder)
   shop.record(:retired(part))
-  "{part} is retired\n"
+  "{shop.state.engine.names.current(part)} is retired\n"
+}
+
+fn rename(folder: Path, from: Str, to: Str) -> Text {
+  if from == to {
+    fail BadInput { message: "the new name is the same as the old, {from}" }
+  }
+
+  var shop = store.open(folder)
+  shop.record(:renamed(Rename { from, to }))
+  "{from} is now {to}\n"
 }
 
 fn history(folder: Path) -> Text {
@@ -136,7 +151,7 @@ fn explain(folder: Path, number: Int) -> Text {
     if explanation is not none { return }
     if entry.event is :opened(visit) and replay.engine.cases.size + 1 == number {
       replay.step(entry.event)
-      explanation = report.explanation(number, visit, replay.engine.tables)
+      explanation = report.explanation(number, visit, replay.engine.tables, replay.engine.names)
     } else {
       replay.step_unchecked(entry.event)
     }
@@ -169,8 +184,9 @@ fn run(folder: Path, command: Command) -> Text {
       confirm_pair(folder, number, names.part(part), names.part(other))
     :withdraw(number) => withdraw(folder, number)
     :retire(part) => retire(folder, names.part(part))
-    :cases => report.open_cases(store.read(folder).engine.cases)
-    :tables => report.counts(store.read(folder).engine.tables)
+    :rename(from, to) => rename(folder, names.part(from), names.part(to))
+    :cases => report.open_cases(store.read(folder).engine)
+    :tables => report.counts(store.read(folder).engine)
     :history => history(folder)
     :explain(number) => explain(folder, number)
     :audit => audit_history(folder)

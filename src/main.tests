@@ -302,6 +302,7 @@ table Change      | arguments: Str {
   confirm_pair    | "confirm 1 turbo valve"
   withdraw        | "withdraw 1"
   retire          | "retire turbo"
+  rename          | "rename turbo blower"
 }
 
 fn with_open_case(scene: fn()) {
@@ -333,8 +334,7 @@ test "a two-part repair is one repair, in whichever order it's named" with scena
       battery        50
                          C       0      0
       """)
-    expect run_command("history").stdout.lines()[2..].map(line => "{line.cut(' ').1 else ""}")
-      == ["confirmed case 1 as valve and turbo", "retired valve"]
+    expect events_in_history()[2..] == ["confirmed case 1 as valve and turbo", "retired valve"]
     expect run_command("audit").stdout.ends_with("cases: 1 confirmed, 0 withdrawn, 0 open\n")
   })
 }
@@ -486,6 +486,141 @@ test "a two-part repair that's refused counts for neither part" with scenarios {
   })
 }
 
+test "a mistyped name is corrected, and the part keeps all that's known of it" with scenarios {
+  with_no_shop(() => {
+    write_file("mistyped", truck_parts.replace("egr-valve", "egr-vlave"))
+    expect run_command("describe mistyped").stdout == "added 4 parts, for a total of 4\n"
+    expect run_command("rename egr-vlave EGR-Valve") == printed("egr-vlave is now egr-valve")
+    expect run_command("rename egr-vlave egr-valve") == printed("egr-vlave is now egr-valve")
+    expect run_command("open --truck T1 P0299 P0401 P0404") == printed("""
+      case 1: truck T1, codes P0299 P0401 P0404
+      1.  egr-valve       66.1%  0.6611252160252711
+      2.  turbo-actuator  33.4%  0.3337647707130902
+      3.  boost-hose       0.5%  0.005110013261638794
+      two parts may have failed: 79.8%
+        egr-valve and turbo-actuator: 47.8%
+        egr-valve and boost-hose: 31.7%
+        turbo-actuator and boost-hose: 0.2%
+      """)
+    expect run_command("confirm 1 egr-vlave")
+      == complaint(1, "egr-vlave has been renamed, and is now egr-valve")
+    expect run_command("confirm 1 boost-hose egr-valve")
+      == printed("case 1 is confirmed as egr-valve and boost-hose")
+
+    write_file("corrected", truck_parts)
+    expect run_command("describe corrected") == printed("added 0 parts, for a total of 4")
+    expect run_command("tables") == printed("""
+      part            failures  code   lit  unlit
+      egr-valve             19
+                                P0401   15      4
+                                P0404   10      9
+      turbo-actuator         8
+                                P0299    7      1
+                                P0401    4      4
+      boost-hose            13
+                                P0299   12      1
+                                P0101    0      1
+      fuel-pump              5
+                                P0087    5      0
+      """)
+    expect events_in_history() == [
+      "described egr-vlave turbo-actuator boost-hose fuel-pump",
+      "renamed egr-vlave to egr-valve",
+      "opened case 1: truck T1, codes P0299 P0401 P0404",
+      "confirmed case 1 as egr-valve and boost-hose",
+    ]
+  })
+}
+
+fn events_in_history() -> List<Text> {
+  run_command("history").stdout.lines().map(line => "{line.cut(' ').1 else ""}")
+}
+
+test "a rename that's refused, or a use of the old name, changes nothing" with scenarios {
+  with_open_case(() => {
+    expect run_command("rename valve flap").exit_code == 0
+    expect run_command("rename Flap gate") == printed("flap is now gate")
+    reads = ["tables", "cases", "history"]
+    before = reads.map(arguments => run_command(arguments))
+
+    write_file("changed", "horn 1 H\nvalve 2 A")
+    for arguments in [
+      "rename valve flap",
+      "rename valve gate",
+      "confirm 1 valve",
+      "confirm 1 turbo valve",
+      "confirm 1 gate valve",
+      "retire valve",
+      "describe changed",
+    ] {
+      expect run_command(arguments) == complaint(1, "valve has been renamed, and is now gate")
+    }
+
+    write_file("changed", "horn 1 H\nvalve 18 A=14\ngate 2 A")
+    expect run_command("describe changed") == complaint(
+      1,
+      "gate is already described differently, and only repairs can change its counts",
+    )
+    expect run_command("rename horn lamp") == complaint(1, "no part is named horn")
+    for name in ["valve", "flap", "gate", "battery"] {
+      expect run_command("rename turbo {name}")
+        == complaint(1, "another part has or once had the name {name}")
+    }
+
+    expect run_command("rename gate GATE")
+      == complaint(2, "the new name is the same as the old, gate")
+    for name in ["", "''", "'a b'", "a,b", "a=b", "'#a'", "a\u{200b}", "a b"] {
+      expect run_command("rename gate {name}").exit_code == 2
+    }
+
+    // The description hasn't been corrected, and mustn't bring back valve as a second part.
+    expect run_command("describe parts") == printed("added 0 parts, for a total of 3")
+    expect reads.map(arguments => run_command(arguments)) == before
+  })
+}
+
+test "an open case shows today's names, and an auditor sees those of the time" with scenarios {
+  with_truck_parts(() => {
+    expect run_command("rename fuel-pump lift-pump").exit_code == 0
+    reported = run_command("open --truck T1 P0087 P0404").stdout
+    explained = run_command("explain 1").stdout
+    expect reported.contains("egr-valve and lift-pump") and explained.starts_with(reported)
+    expect not explained.contains("fuel-pump")
+
+    expect run_command("rename lift-pump feed-pump").exit_code == 0
+    expect run_command("open --truck T1 P0087 P0404").stdout == reported.replace("lift", "feed")
+    expect run_command("cases").stdout.contains("T1     feed-pump  P0087")
+    expect run_command("explain 1").stdout == explained
+    expect run_command("audit").exit_code == 0
+  })
+}
+
+test "what was done before a rename can be repeated under either name" with scenarios {
+  with_open_case(() => {
+    for arguments in [
+      "confirm 1 valve",
+      "open --truck T2 A",
+      "confirm 2 valve turbo",
+      "retire valve",
+      "rename valve gate",
+      "open --truck T3 A",
+    ] {
+      expect run_command(arguments).exit_code == 0
+    }
+
+    history = run_command("history")
+    name = each("valve", "gate")
+    expect run_command("confirm 1 {name}") == printed("case 1 is confirmed as gate")
+    expect run_command("confirm 2 turbo {name}") == printed("case 2 is confirmed as gate and turbo")
+    expect run_command("retire {name}") == printed("gate is retired")
+    expect run_command("withdraw 2")
+      == complaint(1, "case 2 is already confirmed as gate and turbo")
+    expect run_command("confirm 3 gate")
+      == complaint(1, "gate is retired, so no repair can be counted for it")
+    expect run_command("history") == history
+  })
+}
+
 test "an auditor sees a ranking as it was, whatever has been learned since" with scenarios {
   with_open_case(() => {
     expect run_command("confirm 1 valve").exit_code == 0
@@ -528,8 +663,7 @@ test "the history lists each event once, in order" with scenarios {
       expect run_command(arguments).exit_code == 0
     }
 
-    without_times = run_command("history").stdout.lines().map(line => "{line.cut(' ').1 else ""}")
-    expect without_times == [
+    expect events_in_history() == [
       "described valve turbo battery",
       "opened case 1: truck T1, codes A B",
       "opened case 2: truck T2, codes C",

@@ -4,6 +4,7 @@ pub module
 import unicode
 import engine/audit { Mismatch }
 import engine/engine { Case, Engine, Event, Refusal, Visit }
+import engine/naming { Names }
 import network/pairs
 import network/ranking { Factor }
 import network/tables { Link, Pair, Tables }
@@ -25,11 +26,11 @@ pub fn refusal(reason: Refusal) -> Text {
   }
 }
 
-pub fn counts(learned: Tables) -> Text {
+pub fn counts(shop: Engine) -> Text {
   var rows: List<List<Text>> = [["part", "failures", "code", "lit", "unlit"]]
-  for name, part in learned.parts {
-    var title: List<Text> = [name, "{part.failures}"]
-    if learned.retired.has(name) { title.extend(["", "", "", "retired"]) }
+  for key, part in shop.tables.parts {
+    var title: List<Text> = [shop.names.current(key), "{part.failures}"]
+    if shop.tables.retired.has(key) { title.extend(["", "", "", "retired"]) }
     rows.push(title)
     for code, link in part.links {
       rows.push(
@@ -51,10 +52,11 @@ fn percent(probability: F64) -> Text { "{(probability * 100.0).to_fixed(1)}%" }
 
 // Each cause's probability is printed twice: rounded, and with the digits that identify it to the
 // last bit.
-pub fn diagnosis(number: Int, visit: Visit) -> Text {
+pub fn diagnosis(number: Int, visit: Visit, names: Names) -> Text {
   var rows = List<List<Text>>()
   for at, cause in visit.ranking {
-    rows.push(["{at + 1}.", cause.part, percent(cause.probability), "{cause.probability}"])
+    name = names.current(cause.part)
+    rows.push(["{at + 1}.", name, percent(cause.probability), "{cause.probability}"])
   }
 
   causes = if rows.is_empty() {
@@ -63,14 +65,14 @@ pub fn diagnosis(number: Int, visit: Visit) -> Text {
     unicode.format_table(rows, [:right, :left, :right])
   }
 
-  "{case_title(number, visit)}\n{causes}{pair_lines(visit)}"
+  "{case_title(number, visit)}\n{causes}{pair_lines(visit, names)}"
 }
 
-fn pair_lines(visit: Visit) -> Text {
+fn pair_lines(visit: Visit, names: Names) -> Text {
   :likely(found) = visit.two_parts else return ""
   var text = "two parts may have failed: {percent(found.total)}\n"
   for each in found.likeliest {
-    text.add("  {both(each.pair)}: {percent(each.probability)}\n")
+    text.add("  {both(names.current_pair(each.pair))}: {percent(each.probability)}\n")
   }
 
   text
@@ -94,11 +96,12 @@ pub fn unknown_codes(learned: Tables, codes: Set<Text>) -> Text {
   }
 }
 
-pub fn open_cases(cases: [Case]) -> Text {
+pub fn open_cases(shop: Engine) -> Text {
   var rows: List<List<Text>> = [["case", "truck", "likeliest", "codes"]]
-  for at, case in cases {
+  for at, case in shop.cases {
     if case is :open(visit) {
-      rows.push(["{at + 1}", visit.truck, visit.ranking.first()?.part else "-", code_list(visit)])
+      likeliest = visit.ranking.first().map(cause => shop.names.current(cause.part)) else "-"
+      rows.push(["{at + 1}", visit.truck, likeliest, code_list(visit)])
     }
   }
 
@@ -121,20 +124,20 @@ pub fn history_line(at: Moment, event: Event, last_case: Int) -> Text {
 }
 
 // Shows a case's ranking, and the factors that the tables of that time gave each of its causes and
-// listed pairs.
-pub fn explanation(number: Int, visit: Visit, then: Tables) -> Text {
-  var text = diagnosis(number, visit)
+// listed pairs. The names are those of that time too.
+pub fn explanation(number: Int, visit: Visit, then: Tables, names: Names) -> Text {
+  var text = diagnosis(number, visit, names)
   for cause in visit.ranking {
     rows = ranking.factors(then.parts[cause.part], visit.codes).map(factor => factor_row(factor))
-    text.add("\n{cause.part} is weighted by the product of:\n")
+    text.add("\n{names.current(cause.part)} is weighted by the product of:\n")
     text.add(unicode.format_table(rows, [:left, :right]))
   }
 
   :likely(found) = visit.two_parts else return text
   for each in found.likeliest {
-    rows =
-      pairs.factors(then, each.pair, visit.codes).map(factor => pair_factor_row(factor, each.pair))
-    text.add("\n{both(each.pair)} are weighted by the product of:\n")
+    named = names.current_pair(each.pair)
+    rows = pairs.factors(then, each.pair, visit.codes).map(factor => pair_factor_row(factor, named))
+    text.add("\n{both(named)} are weighted by the product of:\n")
     text.add(unicode.format_table(rows, [:left, :right]))
   }
 
