@@ -621,6 +621,111 @@ test "what was done before a rename can be repeated under either name" with scen
   })
 }
 
+// These are all as long as the twin's names, such as @0@, so that columns line up alike.
+type Label = zed | yak | elk | owl | emu
+
+type ShopStep =
+  | rename(from: Label, to: Label)
+  | rename_part(place: u8, to: Label)  // The old name is always one that's in use.
+  | describe(Label)
+  | repair(Label, other: Label?)
+  | retire(Label)
+
+type ShopSteps = List<ShopStep> where it.size <= 10
+
+// A slow model of the names: all that each part has had, the present one last. It keeps a twin of
+// the shop, where no part is ever renamed, and each is named by its place.
+type Twin { had: List<List<Label>> = [], last_case: Int = 2 }
+
+fn Twin.place_of(self, name: Label) -> Int? { @had.find_where(names => names.last() == name) }
+
+fn Twin.is_former(self, name: Label) -> Bool {
+  @place_of(name) is none and @had.any(names => names.has(name))
+}
+
+fn Twin.name_there(self, name: Label) -> Text {
+  if @place_of(name) is some(place) { "@{place}@" } else { name.name }
+}
+
+fn Twin.expect_alike(self, here: Str, there: Str) {
+  var expected = run_command("--data twin {there}")
+  for place, names in @had {
+    expected.stdout = expected.stdout.replace("@{place}@", names[names.size - 1].name)
+  }
+
+  found = run_command(here)
+  expect (found.exit_code, found.stdout) == (expected.exit_code, expected.stdout)
+}
+
+fn Twin.rename(edit self, from: Label, to: Label) {
+  exit_code = run_command("rename {from.name} {to.name}").exit_code
+  if from == to {
+    expect exit_code == 2
+  } else if @place_of(from) is some(place)
+      and (@had.find_where(names => names.has(to)) else place) == place {
+    expect exit_code == 0
+    @had[place].push(to)
+  } else {
+    expect exit_code == if @had.any(names => names.last_items(2) == [from, to]) { 0 } else { 1 }
+  }
+}
+
+// Every part starts with the same line, so the rankings and the pairs are full of ties.
+fn Twin.describe(edit self, name: Label) {
+  if not @had.any(names => names.has(name)) { @had.push([name]) }
+  write_file("here", "{name.name} 9 A=3 B=3 C=3 D=3")
+  write_file("there", List.filled_by(@had.size, at => "@{at}@ 9 A=3 B=3 C=3 D=3").join("\n"))
+  @expect_alike("describe here", "describe there")
+}
+
+fn Twin.use_parts(self, command: Str, parts: [Label]) {
+  here = "{command} {parts.map(part => part.name).join(" ")}"
+  if parts.any(part => @is_former(part)) {
+    // It's refused or a repeat, and either way the shops stay alike.
+    _ = run_command(here)
+  } else {
+    @expect_alike(here, "{command} {parts.map(part => @name_there(part)).join(" ")}")
+  }
+}
+
+fn Twin.take_step(edit self, step: ShopStep) {
+  match step {
+    :rename(from, to) => @rename(from, to)
+    :rename_part(place, to) => {
+      names = @had[Int(place) % @had.size]
+      @rename(names[names.size - 1], to)
+    }
+    :describe(name) => @describe(name)
+    :repair(one, none) => @use_parts("confirm {@last_case}", [one])
+    :repair(one, some(other)) => @use_parts("confirm {@last_case}", [one, other])
+    :retire(name) => @use_parts("retire", [name])
+  }
+}
+
+test "apart from its names, a shop prints just what it would without any rename" (steps: ShopSteps)
+    with scenarios {
+  with_no_shop(() => {
+    var twin = Twin {}
+    for name in Label.all[..3] { twin.describe(name) }
+    first_truck = "open --truck first A B C D"
+    for arguments in [first_truck, "open --truck second A B C D"] {
+      twin.expect_alike(arguments, arguments)
+    }
+
+    for step in steps {
+      twin.take_step(step)
+      twin.last_case += 1
+
+      // The first truck is entered again, and then the next one arrives.
+      for arguments in [first_truck, "open --truck T{twin.last_case} A B C D"] {
+        twin.expect_alike(arguments, arguments)
+      }
+    }
+
+    for arguments in ["tables", "cases", "audit"] { twin.expect_alike(arguments, arguments) }
+  })
+}
+
 test "an auditor sees a ranking as it was, whatever has been learned since" with scenarios {
   with_open_case(() => {
     expect run_command("confirm 1 valve").exit_code == 0

@@ -1,7 +1,7 @@
 import file_details
 import system { FakeDisk }
 import engine/audit { Replay }
-import engine/samples { arrival, description, part }
+import engine/samples { arrival, description, part, renaming }
 
 with Fs, Disk, FileInfo, FileControl = FakeDisk.new()
 
@@ -242,6 +242,7 @@ type Step =
   | confirm_pair(u8, Repair)  // This part and the next one.
   | withdraw(u8)
   | retire(Repair)
+  | rename(Repair, Repair)
   | restart
 
 fn event_for(step: Step, shop: Engine) -> Event? {
@@ -256,6 +257,7 @@ fn event_for(step: Step, shop: Engine) -> Event? {
     )
     :withdraw(pick) => :withdrawn(Int(pick) % (shop.cases.size + 1))
     :retire(repair) => :retired(repair.name)
+    :rename(from, to) => renaming(from.name, to.name)
     :restart => none
   }
 }
