@@ -21,7 +21,8 @@ pub fn refusal(reason: Refusal) -> Text {
     :name_taken(name) => "another part has or once had the name {name}"
     :unknown_case(number) => "there's no case {number}"
     :already_confirmed(number, part) => "case {number} is already confirmed as {part}"
-    :already_confirmed_pair(number, pair) => "case {number} is already confirmed as {both(pair)}"
+    :already_confirmed_pair(number, first, second) =>
+      "case {number} is already confirmed as {first} and {second}"
     :already_withdrawn(number) => "case {number} is already withdrawn"
   }
 }

@@ -43,7 +43,7 @@ pub type Refusal =
   | name_taken(Text)
   | unknown_case(Int)
   | already_confirmed(number: Int, part: Text)
-  | already_confirmed_pair(number: Int, pair: Pair)
+  | already_confirmed_pair(number: Int, first: Text, second: Text)
   | already_withdrawn(number: Int)
 
 pub type Engine {
@@ -54,6 +54,19 @@ pub type Engine {
 }
   claim every name, _ in @descriptions { @tables.parts.has(name) }
   claim every name, _ in @tables.parts { @descriptions.has(name) }
+
+  // A name that a rename gave leads to a part, and is no other part's key.
+  claim every name, key in @names.keys {
+    @tables.parts.has(key) and (name == key or not @tables.parts.has(name))
+  }
+
+  // A name stays with its part for good.
+  claim every method {
+    every name: Text {
+      if (old self).has_part(name) { @names.key(name) == (old @names).key(name) }
+    }
+  }
+
   claim every method { tables.no_count_shrinks(old @tables, @tables) }
 
   // No case is lost, and one that has ended never changes again.
@@ -65,6 +78,12 @@ pub type Engine {
 pub Engine is Bytes
 
 pub fn Engine.new() -> Engine { Engine {} }
+
+// No two parts have the same name.
+pub proof fn names_differ(shop: Engine, one: Text, other: Text) {
+  require shop.tables.parts.has(one), shop.tables.parts.has(other), one != other
+  claim shop.names.current(one) != shop.names.current(other)
+}
 
 // This is stricter than `==`, which would ignore the order of a Map, on which rankings depend.
 pub fn Engine.is_identical(self, other: Engine) -> Bool {
@@ -94,6 +113,7 @@ pub proof fn copy_is_identical(a: Engine, b: Engine) {
   prove identical(a.tables.parts, b.tables.parts)
   prove identical(a.descriptions, b.descriptions)
   prove identical(a.cases, b.cases)
+  prove identical(a.names, b.names)
 }
 
 pub fn Engine.case(self, number: Int) -> read Case? {
@@ -278,7 +298,8 @@ fn Engine.refusal_to_close(self, number: Int) -> Refusal? {
   match @case(number) else return :unknown_case(number) {
     :open(_) => none
     :confirmed(part) => :already_confirmed(number, @names.current(part))
-    :confirmed_pair(pair) => :already_confirmed_pair(number, @names.current_pair(pair))
+    :confirmed_pair(pair) =>
+      :already_confirmed_pair(number, @names.current(pair.first), @names.current(pair.second))
     :withdrawn => :already_withdrawn(number)
   }
 }
@@ -343,6 +364,23 @@ pub fn Engine.apply(edit self, event: Event) fails Refusal {
 
   claim if event is :retired(part) { succeeds == is_in_use(old self, part) }
 
+  // Any part can be renamed, to any name that no other part has ever had.
+  claim if event is :renamed(rename) {
+    succeeds
+      == (is_named(old self, rename.from)
+        and (not (old self).has_part(rename.to)
+          or (old @names).key(rename.to) == (old @names).key(rename.from)))
+  }
+
+  // Only a rename changes a name, and only that of its own part.
+  claim if event is not :renamed(_) { identical(@names, old @names) }
+  claim if succeeds and event is :renamed(rename) {
+    every key, _ in @tables.parts {
+      was = (old @names).current(key)
+      @names.current(key) == if was == rename.from { rename.to } else { was }
+    }
+  }
+
   // An open case can always be withdrawn, or confirmed with any one or two parts that are in use.
   // No other case can.
   claim if event is :withdrawn(number) { succeeds == is_open(old @cases, number) }
@@ -368,10 +406,19 @@ pub fn Engine.apply(edit self, event: Event) fails Refusal {
   if @refusal(event) is some(reason) { fail reason }
   match event {
     :described(parts) => {
-      // A line under a name that a rename gave is that of a part that's here already.
-      keyed = parts.filter((name, _) => not @names.keys.has(name))
-      @tables.add_parts(keyed)
-      for key, part in keyed { @descriptions[key] = part }
+      lines = lines_for_keys(parts, @names)
+      @tables.add_parts(lines)
+      remember(edit @descriptions, lines)
+
+      // A description may have a part's line twice, under two of its names.
+      prove every name, part in parts {
+        @descriptions.get(@names.key(name)) is some(first) and first == part
+      } by {
+        if (old @descriptions).get(@names.key(name)) is some(was)
+            and lines.get(@names.key(name)) is some(line) {
+          equal_lines(was, line, part)
+        }
+      }
     }
     :opened(visit) => @cases.push(:open(visit))
     :confirmed(number, part) => {
@@ -392,11 +439,39 @@ pub fn Engine.apply(edit self, event: Event) fails Refusal {
   }
 }
 
+// Leaves out each line under a name that a rename gave, since its part is here already.
+fn lines_for_keys(parts: Map<Text, Part>, names: Names) -> Map<Text, Part> {
+  claim every key: Text { identical(result.get(key), line_for_key(parts, names, key)) }
+
+  parts.filter((name, _) => not names.keys.has(name))
+}
+
+fn remember(edit descriptions: Map<Text, Part>, lines: Map<Text, Part>) {
+  claim every key: Text {
+    identical(descriptions.get(key), lines.get(key) else (old descriptions).get(key))
+  }
+
+  for key, part in lines { descriptions[key] = part }
+}
+
+proof fn equal_lines(was: Part, one: Part, other: Part) {
+  require was == one, was == other
+  claim one == other
+}
+
 // Returns the engine that the event leads to, or none if it's refused. It's for claims.
 pub fn Engine.after(self, event: Event) -> Engine? {
   var next = copy self
   next.apply(event) catch _ { return none }
   next
+}
+
+// The next truck gets the very same ranking and pairs as it would have without a rename.
+pub proof fn renaming_keeps_rankings(before: Engine, rename: Rename, codes: Set<Text>) {
+  claim if before.after(:renamed(rename)) is some(after) {
+    identical(after.ranking_for(codes), before.ranking_for(codes))
+      and identical(after.two_parts_for(codes), before.two_parts_for(codes))
+  }
 }
 
 spec fn is_open(cases: [Case], number: Int) -> Bool {

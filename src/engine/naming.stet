@@ -11,6 +11,7 @@ pub type Names {
   pub readonly keys: Map<Text, Text> = Map(),      // For each name that a rename has ever given.
   pub readonly latest: Map<Text, Rename> = Map(),  // By key, for each part that has been renamed.
 }
+  claim every key, rename in @latest { @keys.get(rename.to) is some(found) and found == key }
 
 pub Names is Bytes
 
@@ -36,6 +37,8 @@ pub fn Names.current_pair(self, pair: Pair) -> Pair {
 pub fn Names.is_latest(self, rename: Rename) -> Bool { @latest.get(@key(rename.to)) == rename }
 
 internal fn Names.rename(edit self, rename: Rename) {
+  proved require not @keys.has(rename.to) or @key(rename.to) == @key(rename.from)
+
   key = copy @key(rename.from)
   @keys[rename.to] = key
   @latest[key] = rename
