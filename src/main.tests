@@ -624,12 +624,14 @@ test "what was done before a rename can be repeated under either name" with scen
 // These are all as long as the twin's names, such as @0@, so that columns line up alike.
 type Label = zed | yak | elk | owl | emu
 
+// A name that's drawn freely is seldom that of a renamed part, so one can be picked by its place.
+type Pick = named(Label) | part_at(u8)
+
 type ShopStep =
-  | rename(from: Label, to: Label)
-  | rename_part(place: u8, to: Label)  // The old name is always one that's in use.
+  | rename(from: Pick, to: Label)
   | describe(Label)
-  | repair(Label, other: Label?)
-  | retire(Label)
+  | repair(Pick, other: Pick?)
+  | retire(Pick)
 
 type ShopSteps = List<ShopStep> where it.size <= 10
 
@@ -641,6 +643,13 @@ fn Twin.place_of(self, name: Label) -> Int? { @had.find_where(names => names.las
 
 fn Twin.is_former(self, name: Label) -> Bool {
   @place_of(name) is none and @had.any(names => names.has(name))
+}
+
+fn Twin.name(self, pick: Pick) -> Label {
+  match pick {
+    :named(name) => name
+    :part_at(place) => @had[Int(place) % @had.size].last() else panic("a part has a name")
+  }
 }
 
 fn Twin.name_there(self, name: Label) -> Text {
@@ -673,12 +682,14 @@ fn Twin.rename(edit self, from: Label, to: Label) {
 // Every part starts with the same line, so the rankings and the pairs are full of ties.
 fn Twin.describe(edit self, name: Label) {
   if not @had.any(names => names.has(name)) { @had.push([name]) }
-  write_file("here", "{name.name} 9 A=3 B=3 C=3 D=3")
+  listed = Label.all.filter(label => label == name or @place_of(label) is not none)
+  write_file("here", listed.map(label => "{label.name} 9 A=3 B=3 C=3 D=3").join("\n"))
   write_file("there", List.filled_by(@had.size, at => "@{at}@ 9 A=3 B=3 C=3 D=3").join("\n"))
   @expect_alike("describe here", "describe there")
 }
 
-fn Twin.use_parts(self, command: Str, parts: [Label]) {
+fn Twin.use_parts(self, command: Str, picks: [Pick]) {
+  parts = picks.map(pick => @name(pick))
   here = "{command} {parts.map(part => part.name).join(" ")}"
   if parts.any(part => @is_former(part)) {
     // It's refused or a repeat, and either way the shops stay alike.
@@ -690,15 +701,11 @@ fn Twin.use_parts(self, command: Str, parts: [Label]) {
 
 fn Twin.take_step(edit self, step: ShopStep) {
   match step {
-    :rename(from, to) => @rename(from, to)
-    :rename_part(place, to) => {
-      names = @had[Int(place) % @had.size]
-      @rename(names[names.size - 1], to)
-    }
+    :rename(from, to) => @rename(@name(from), to)
     :describe(name) => @describe(name)
     :repair(one, none) => @use_parts("confirm {@last_case}", [one])
     :repair(one, some(other)) => @use_parts("confirm {@last_case}", [one, other])
-    :retire(name) => @use_parts("retire", [name])
+    :retire(part) => @use_parts("retire", [part])
   }
 }
 
@@ -712,7 +719,7 @@ test "apart from its names, a shop prints just what it would without any rename"
       twin.expect_alike(arguments, arguments)
     }
 
-    for step in steps {
+    for step in [ShopStep.rename(:named(:zed), :owl)] + steps {
       twin.take_step(step)
       twin.last_case += 1
 
