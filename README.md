@@ -25,6 +25,7 @@ Carry on with:
     diagnoser cases                          # the cases that are still open
     diagnoser withdraw 2
     diagnoser retire boost-hose              # leaves it out of all later rankings
+    diagnoser rename egr-valve egr-valve-b   # changes only its name
     diagnoser tables                         # the counts
     diagnoser history                        # every event, with its time
     diagnoser explain 2                      # the counts behind that ranking, as they were then
@@ -40,8 +41,13 @@ codes P0299 P0401 P0404 U0100 give:
 
 Whether or not it does, `diagnoser confirm CASE PART PART` records one repair of two parts.
 
-A description can't be changed, since counts never shrink. If a line was mistyped, retire that part,
-and describe the right line under a new name. Retiring is final.
+If a part's name was mistyped or has changed, use `diagnoser rename OLD NEW`, and correct that name
+in your description. The part keeps its counts, its codes and its place, and a new repair or
+retirement has to use the new name. A part can take back a name that it had, but no other part can
+ever have it. `history` and `explain` show the names of the time.
+
+The rest of a description can't be changed, since counts never shrink. If a count or a code was
+mistyped, retire that part, and describe the right line under a new name. Retiring is final.
 
 The data is in ./data, or in `--data FOLDER`. Back up the whole folder while no command is running.
 Several people can run commands at once, though at first only the account that created the shop may
@@ -49,7 +55,8 @@ use its files log.0 and log.1. Whoever records also needs the right to write in 
 
 If you don't know whether a command got through, run it again. A repeat records nothing, except that
 `open` starts a new case once the earlier one has ended. Until then it prints the case's recorded
-ranking and pairs, with a note if today's tables would give others.
+ranking and pairs, with a note if today's tables would give others. A rename is a repeat only until
+that part is renamed again.
 
 The exit code is 1 if a request is refused, 2 for a bad command line or description, 3 if the data
 can't be read or written, 4 if the work was done but its report couldn't be printed, and 5 if a
@@ -102,11 +109,16 @@ Proved, of the tables and cases:
   event changes a count of a part that's already described.
 - A two-part repair is counted for both parts or for neither, and teaches neither a new code.
 - A description adds just its new parts, each with the counts that it was given. Once it has been
-  read, it's refused only if it differs from an earlier one.
+  read, it's refused only if it differs from an earlier one, under any name that the part has had.
 - A case changes only by being confirmed or withdrawn, and then never changes again. An open case can
   always be withdrawn, or confirmed with any one or two described parts that aren't retired, and with
   no other.
 - A part is retired only by its own event, and stays retired. Retiring changes no count and no case.
+- No two parts ever have the same name, and a name that one part has had never passes to another.
+- Any part can be renamed, to just those names that no other part has had. That changes its name and
+  no other, and no count or case. The next truck gets the very same probabilities and pairs, in the
+  same order. That each report then prints the right name is only tested.
+- A new repair or retirement is refused under a name that the part no longer has.
 
 Proved, of a ranking:
 - It lists each candidate exactly once and nothing else, in non-increasing order of probability. A
@@ -155,6 +167,7 @@ Only tested:
   the probabilities that they'd have without it.
 - Pairs follow "Two failed parts", and so do the factors that `explain` shows. Equal pairs are in the
   order of the description. A two-part repair never makes its parts less likely together.
+- Apart from the names, a shop with renamed parts prints what it would without the renames.
 - A restart on the saved files gives identical probabilities and counts, and the whole history in
   order. Damage to the log or an archive is reported.
 - A shop is refused, and left unchanged, just when its log lacks a reported event, and never because
@@ -162,7 +175,7 @@ Only tested:
 - A kill, a power cut or a failing disk leaves a change whole or absent, and loses none that was
   reported or shown. Commands that run at once act as if they took turns.
 - A shop that the first version wrote, which is kept in test/kept, still opens, passes its audit and
-  prints the same reports, and so do one with retired parts and one with pairs.
+  prints the same reports, and so do one with retired parts, one with pairs and one with renames.
   Generated shops' rankings have the bits that the first version gave.
 - Reading descriptions and command lines, turning them into events, and the wording of what's printed.
 
@@ -175,6 +188,6 @@ time grows with the square of the candidates, and was 5 s for 20,000.
 | Where | What |
 |-|-|
 | src/network | The count tables, the ranking and the pairs |
-| src/engine | Cases, the events that change them, and the audit |
+| src/engine | Cases, the parts' names, the events that change them, and the audit |
 | src/storage | The write-ahead log, its checkpoints, the archives of older history, and the mark in last-reported |
 | src/command, src/main.stet | Reading descriptions, wording reports, and the command line |
