@@ -108,22 +108,23 @@ Proved, of the tables and cases:
 - A confirmed repair adds exactly one to each cell that it touches, and changes no other. No other
   event changes a count of a part that's already described.
 - A two-part repair is counted for both parts or for neither, and teaches neither a new code.
-- A description adds just its new parts, each with the counts that it was given. Once it has been
-  read, it's refused only if it differs from an earlier one, under any name that the part has had.
+- A description adds just its new parts, each with the counts that it was given. A well-formed one is
+  refused only if it changes an earlier part's line, under any name that the part has had.
 - A case changes only by being confirmed or withdrawn, and then never changes again. An open case can
   always be withdrawn, or confirmed with any one or two described parts that aren't retired, and with
   no other.
 - A part is retired only by its own event, and stays retired. Retiring changes no count and no case.
 - No two parts ever have the same name, and a name that one part has had never passes to another.
-- Any part can be renamed, to just those names that no other part has had. That changes its name and
-  no other, and no count or case. The next truck gets the very same probabilities and pairs, in the
-  same order. That each report then prints the right name is only tested.
+  Names are compared byte for byte, so two can still look the same, as Unicode's two forms of ü do.
+- Any part can be renamed, unless another part has or had the new name. A rename changes no other
+  name, and no count or case. The next truck gets the very same probabilities and pairs, in the same
+  order. That each report then prints the right name is only tested.
 - A new repair or retirement is refused under a name that the part no longer has.
 
 Proved, of a ranking:
 - It lists each candidate exactly once and nothing else, in non-increasing order of probability. A
-  candidate is a part that `tables` shows with one of the codes, and that isn't retired. That a one-part
-  repair adds only its own codes there is only tested.
+  candidate is a part that isn't retired, and is known to raise one of the codes. That a one-part
+  repair teaches a part only that truck's codes is only tested.
 - Each probability is its own part's weight, as a share of all the candidates' weights. That a weight
   is the one that "How it ranks" describes is only tested.
 - If there are any candidates, their probabilities add up to 1, to within about 5e-15 for each.
@@ -131,30 +132,30 @@ Proved, of a ranking:
   order and their probabilities are only tested.
 
 Proved, of the history:
-- When an event is recorded, either the log has accepted just that event, once, or the tables and
-  cases already showed it done. An event that's refused isn't logged.
-- Each log record, checkpoint and archive that's read gives just what was written, to the last bit.
-- Replaying the records that a command has logged, from where it began, gives the very state that it
-  left. So no record is logged that a restart couldn't apply.
-- Each ranking that's recorded, and its pairs or lack of them, has the bits that the tables of that
-  time give, and `open` reports the one that's on record. An audit's replay accepts each recorded event
-  and reaches the same tables and cases. It rejects a ranking that differs by one bit, and pairs that
-  do, or are missing. It asks for no pairs of a case in an earlier version's format, which this
-  version never records.
-- `open` finds a ranking out of date just when today's tables don't give its very bits, or just the
-  pairs that it lists. That it then prints the note is only tested.
-- `audit` passes only if its replay ends with the tables and cases that are in use. That it checks
-  every ranking on the way is only tested.
-- Entries leave the log only after just those entries have been saved in an archive.
-- Recording an event saves last-reported only once the event is in the log, and doesn't succeed
-  without saving it. If a shop has that file, its log is opened for recording only after passing the
-  comparison with it. That the comparison notices every loss is only tested.
+- Recording an event puts it in the log once, unless it only repeats what's been done. An event that's
+  refused isn't logged.
+- An undamaged log record, checkpoint or archive reads back just as it was written, to the last bit.
+- Replaying what a command logged gives the very tables and cases that the command left. So nothing is
+  logged that a restart couldn't apply.
+- A case's recorded ranking and pairs are exactly what the tables of that time give, and `open`
+  reports the ones that are on record.
+- `open` finds a case out of date just when today's tables would give another ranking or other pairs,
+  even by one bit. That it then prints the note is only tested.
+- An audit's check accepts every event that was recorded, and reaches the same tables and cases. It
+  rejects a ranking or pairs that differ by one bit, and pairs that are missing, unless an earlier
+  version opened the case. That `audit` puts every event through this check is only tested.
+- `audit` passes only if its replay ends with the tables and cases that are in use.
+- When older events are moved out of the log, exactly those have first been saved in an archive.
+- A command that records checks the log against last-reported first, if it finds that file. It updates
+  the file once its event is in the log, and before it succeeds. Only that order is proved. Writing
+  the file, reading it back and noticing a loss are only tested.
 
 Those proofs stop at the log library and the disk. They don't show that a write succeeds, that a
-restart is handed the records that were accepted, or that checkpoints and archives are put in place
-and found again. If a write is reported as failed, its event may still be in the log. The proofs
-cover calls that don't panic or run out of memory, and take two Maps with the same entries in the same
-order to be the same. They're about one version of the program.
+restart gets back all that was logged, or that checkpoints and archives are put in place and found
+again. If a write is reported as failed, its event may still be in the log. Nothing is proved about
+what `accept-loss` keeps. The proofs are about one version of the program, and about commands that
+don't panic or run out of memory. They assume that a Map behaves the same whenever it has the same
+entries in the same order.
 
 Checked at run time: each probability is from 0 to 1, each weight is in the range that the proof of
 their sum needs, a pair's two parts differ, each archive matches its checksum, and a checkpoint has a
