@@ -892,6 +892,9 @@ test "whatever fails, a change is kept whole or not at all" with scenarios {
 }
 
 test "two commands at once act as if one ran after the other" with scenarios {
+  // This tries every pair of commands, which takes minutes in all.
+  set_time_limit(120s)
+
   first = each(Change.all).arguments
   second = each(Change.all.map(change => change.arguments) + ["tables"])
   with_open_case(() => check_concurrent(first, second, reads: ["tables", "cases"]))
