@@ -83,3 +83,77 @@ README.md's first example also leaves out the four lines on two failed parts (12
   into `describe`, and odd names and case numbers.
 - 200,000 parts took under 3 s a command. With 2,000 open cases of 500 candidates, the daily commands
   took 0.2 s, and `audit` 3 s.
+
+## 2027-01-07, a second review of the same program
+
+This looked where the review above didn't. That one's three bugs are still open. Neither of the two
+below loses data or gives a wrong count.
+
+### Bugs, worst first
+
+**4. Confirming two parts can make that pair less likely for the next truck, or remove its warning.**
+
+    printf 'sensor 12 P0101=11 P0299=1\nhose 20 P0299=17\n' > parts
+    diagnoser describe parts
+    diagnoser open --truck A P0101 P0299    # sensor and hose: 38.5%
+    diagnoser confirm 1 sensor hose
+    diagnoser open --truck B P0101 P0299
+
+- Right: at least 38.5%. README.md says, of pairs, "A two-part repair never makes its parts less
+  likely together", and SPEC.md that the next truck with the same symptoms is ranked better.
+- Seen: `sensor and hose: 32.1%`. It fell with each of seven such repairs in a row, to 19.4%, while
+  sensor alone rose from 90.8% to 97.0%. Every one of those trucks had both parts at fault.
+- With `sensor 3 P0101=3 P0299=0` and `hose 3 P0299=3 P0101`, truck A gets "two parts may have failed:
+  11.7%", and truck B gets no such line.
+- The numbers do follow the formulas of the ticket on two failed parts. That ticket and rule 7 promise
+  only that the two parts' probabilities in the single ranking don't add up to less, which holds. So
+  the owner has to say whether the learning or README.md's sentence is wrong.
+
+**5. Commands that only read can keep a repair from being recorded, for as long as they go on.**
+
+    for i in $(seq 500); do echo "part-$i 9 P1=4"; done > parts
+    diagnoser describe parts
+    for i in $(seq 300); do diagnoser open --truck T$i P1; done > /dev/null
+    for j in $(seq 8); do    # in bash, on 4 cores
+      (end=$((SECONDS + 150)); while ((SECONDS < end)); do diagnoser cases; done > /dev/null) &
+    done
+    sleep 1; time diagnoser confirm 1 part-1
+
+- Right: it waits for the reads that are under way, which take about 0.02 s each. README.md says that
+  several people can run commands at once, and that they act as if they took turns.
+- Seen: 149 s, until the readers stopped. Meanwhile it printed "waiting for the lock on data/: end the
+  run that has it", though no one run had it for long.
+- An auditor's script that runs `explain` on 16 cases at a time held up a `confirm` for 47 s. It takes
+  a load like that: with 8 `explain`s at a time the wait was 0.2 s, and with 4 loops of `cases`, 2 s.
+
+More on bug 1: a bad byte in the first 64 of the log file that's in use, which hold no event, also
+makes `accept-loss` give up the whole shop.
+
+### Gaps for the owner to decide
+- **Any stray word on a description's line becomes a code, for good and without a note.** In
+  `pump 5 P1=4 // old one`, `//`, `OLD` and `ONE` are codes, and each halves the pump's weight. It gets
+  11.1% beside `valve 5 P1=4`, and the corrected line is refused. `P1 4`, `P1:4` and `SPN 3251` are
+  taken as codes too, and a form feed in place of a line end joins two parts into one.
+- **`explain` doesn't show whether a code was listed or learned,** though its factor depends on that.
+  Two rows that both said "lit in 1, unlit in 5" had the factors 0.257500 and 0.133750.
+- **`explain` can print a factor as 0.000000.** It did for the prior of a pair at 98.8%, of two new
+  parts in a shop with 400,000 failures in all. The counts beside it are right.
+- **A file named history in the shop's folder stops all recording once an archive is due,** and not
+  before. `diagnoser --data . history > history` makes one. The message does name the file.
+- **Only the log is private.** With a umask of 022, the archives and last-reported have mode 644, and
+  they hold events too.
+
+### What was tried, and held
+- About 6,300 runs of the built program, with a kill, an I/O error or a full disk injected at each of
+  its file system calls in turn. They covered the first `describe`, a rename, an archive, a checkpoint,
+  a missing spare log file, and `accept-loss` on whole, cut and damaged logs. Each change was whole or
+  absent, no failure was taken for a loss, and running the command again finished it.
+- `accept-loss` on about 1,100 copies of a shop with one or both log files damaged. It deleted no
+  event's bytes, and damage to the spare file alone cost nothing.
+- Folder names with spaces, quotes, a line end or bytes that aren't UTF-8, a shop inside another, and
+  closed standard input and error.
+- Descriptions from a pipe or a link, in Latin-1 or UTF-16, and with names that begin with a dash.
+- 3,000,000 parts, with a log of 690 MB, took under 10 s a command and passed the audit. Running out
+  of memory on that shop wasn't taken for damage, even by `accept-loss`.
+
+Not tried: a second account, a real power cut, and a network disk.
