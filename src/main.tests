@@ -860,6 +860,53 @@ test "a shop with nothing left of its log accepts that, and begins again" with s
   })
 }
 
+// Logs five events, of which the last is a withdrawal, and changes a byte of the log that's in use.
+fn with_bad_byte(place: fn([u8]) -> Int, scene: fn()) {
+  with_truck_parts(() => {
+    for arguments in [
+      "open --truck FIRST P0401",
+      "confirm 1 egr-valve",
+      "open --truck NEXT P0299",
+      "withdraw 2",
+    ] {
+      expect run_command(arguments).exit_code == 0
+    }
+
+    (path, logged) = log_files().max_by(file => file.1.size) else panic("there are two")
+    var damaged = copy logged
+    damaged[place(logged)] ^= 1
+    write_file(path, damaged)
+    scene()
+  })
+}
+
+// Each record has a line, and only a short note of the log's length comes after the last.
+fn in_last_event(logged: [u8]) -> Int {
+  (logged.find_last('=') else panic("the note has one")) - 20
+}
+
+test "a bad byte in the last event costs only that event" with scenarios {
+  with_bad_byte(in_last_event, () => {
+    expect_lost_events("cases")
+    expect run_command("accept-loss")
+      == printed("the shop goes on with 4 parts, and its next case is number 3")
+    expect events_in_history().size == 4
+    expect run_command("audit").stdout.ends_with("cases: 1 confirmed, 0 withdrawn, 1 open\n")
+  })
+}
+
+test "a bad byte ahead of the first event costs nothing" with scenarios {
+  with_bad_byte(
+    _ => 5,
+    () => {
+      expect_lost_events("cases")
+      expect run_command("accept-loss")
+        == printed("the shop goes on with 4 parts, and its next case is number 3")
+      expect run_command("audit").stdout.ends_with("cases: 1 confirmed, 1 withdrawn, 0 open\n")
+    },
+  )
+}
+
 test "whatever fails, a loss is accepted or still refused" with scenarios {
   with_old_log(() => check_all_or_nothing("accept-loss", reads: ["tables", "cases", "audit"]))
 }
