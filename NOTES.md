@@ -28,6 +28,7 @@
 13. A rename changes only a name. The next truck gets the same probabilities, to the last digit and in
     the same order, as it would have without it.
 14. No two parts ever have the same name.
+15. `accept-loss` never keeps an event that's damaged, or one that follows a lost one.
 
 ## Other rules that a user would notice
 - A candidate cause is a part that isn't retired, and that the shop says can raise one of the active
@@ -78,8 +79,10 @@
 - A log that's damaged counts as having lost events. So does one that's missing or empty, if the shop
   has archives, and one with another history in it, however long. A damaged last-reported also stops
   every command until `accept-loss`.
-- A shop isn't rebuilt from its archives. If its whole log is lost, `accept-loss` begins it again with
-  nothing, and leaves the archives unused.
+- A bad byte that's in no event costs none, as between two events or in the record that names an
+  intact archive. If both log files have events, `accept-loss` goes by the one that gets further.
+- If bytes were taken out of the middle of the log, it may not show where. `accept-loss` then keeps
+  nothing, rather than an event that may follow a lost one.
 - `accept-loss` takes nothing from a shop that has no loss, and isn't listed in `history`.
 - An event has been reported once the command that records it, or a repeat of that, has succeeded.
   Commands that only read protect nothing, even if they show an event that a killed command left.

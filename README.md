@@ -68,10 +68,14 @@ The file last-reported says how far the log had got. If the log lacks an event t
 recorded, as after a partial copy or when an older log is put back, every command says so, changes
 nothing and exits with 3. Put back the newest log.0 and log.1, if you have them.
 
-If there's no better copy, run `diagnoser accept-loss`. The shop goes on from what's left in the log,
-so the lost repairs are uncounted, and the lost cases' numbers go to other trucks. **If the log is
-empty, or too damaged to read, the shop begins again with no parts or cases.** Nothing is deleted: the
-archives stay in history/, and a damaged log is moved to a folder named damaged-TIME.
+If there's no better copy, run `diagnoser accept-loss`. Whether the log has a bad byte or was cut
+short, the shop goes on with every event before the first damaged one, and none from there on. So the
+lost repairs are uncounted, and the lost cases' numbers go to other trucks. Nothing is deleted: the
+archives stay in history/, and a damaged log's files are kept in a folder named damaged-TIME.
+
+The log begins with the first description, or once it has grown, with a checkpoint, which sums up all
+earlier events. **If that is itself damaged or gone, the shop begins again with no parts or cases.** It
+isn't rebuilt from its archives.
 
 Putting back a whole folder can't be noticed, since its last-reported comes back too. Nor can a loss
 while that file is missing. A shop from an earlier version gets it with its next event.
@@ -172,7 +176,10 @@ Only tested:
 - A restart on the saved files gives identical probabilities and counts, and the whole history in
   order. Damage to the log or an archive is reported.
 - A shop is refused, and left unchanged, just when its log lacks a reported event, and never because
-  of a crash or a failed write. `accept-loss` keeps all that can be read from the log.
+  of a crash or a failed write.
+- Wherever the log has a bad byte or is cut short, `accept-loss` keeps just the events before the first
+  damaged one, even if it's interrupted and run again, and `audit` then passes. It reads the log
+  library's files itself for that, so these tests also check that their layout hasn't changed.
 - A kill, a power cut or a failing disk leaves a change whole or absent, and loses none that was
   reported or shown. Commands that run at once act as if they took turns.
 - A shop that the first version wrote, which is kept in test/kept, still opens, passes its audit and
@@ -190,5 +197,5 @@ time grows with the square of the candidates, and was 5 s for 20,000.
 |-|-|
 | src/network | The count tables, the ranking and the pairs |
 | src/engine | Cases, the parts' names, the events that change them, and the audit |
-| src/storage | The write-ahead log, its checkpoints, the archives of older history, and the mark in last-reported |
+| src/storage | The write-ahead log, its checkpoints, the archives of older history, the mark in last-reported, and salvaging a damaged log |
 | src/command, src/main.stet | Reading descriptions, wording reports, and the command line |

@@ -911,6 +911,13 @@ test "whatever fails, a loss is accepted or still refused" with scenarios {
   with_old_log(() => check_all_or_nothing("accept-loss", reads: ["tables", "cases", "audit"]))
 }
 
+test "whatever fails, what comes before a bad byte is kept, or the shop is still refused"
+    with scenarios {
+  with_bad_byte(in_last_event, () => check_all_or_nothing("accept-loss", reads: [
+    "history", "audit",
+  ]))
+}
+
 test "whatever fails, accepting takes nothing from a shop that has no loss" with scenarios {
   with_open_case(() => check_all_or_nothing("accept-loss", reads: ["tables", "cases", "audit"]))
 }

@@ -33,13 +33,27 @@ internal fn save(folder: Path, position: Int, entries: [Entry]) -> Text {
   name
 }
 
-// Returns true if the folder has ever had an archive saved in it, whether or not a log names it.
-internal fn has_any(folder: Path) -> Bool {
+fn saved_names(folder: Path) -> List<Text> {
   names = io.list_names("{folder}/history") catch io.Error { reason: :missing | :not_folder, .. } {
-    return false
+    return []
   }
 
-  names.any(name => is_archive_name(name))
+  names.filter(name => is_archive_name(name))
+}
+
+// Returns true if the folder has ever had an archive saved in it, whether or not a log names it.
+internal fn has_any(folder: Path) -> Bool { not saved_names(folder).is_empty() }
+
+// Returns the name of an undamaged archive that was saved at this position with just these entries.
+// It compares the entries, since an earlier version would have given them other bytes.
+internal fn find(folder: Path, position: Int, entries: [Entry]) -> Text? {
+  for name in saved_names(folder) {
+    if not name.starts_with("{position.zero_pad(6)}-") { continue }
+    saved = load(folder, name) catch error.Error(_) { continue }
+    if saved == entries { return name }
+  }
+
+  none
 }
 
 // The folder may be one that holds other things too.

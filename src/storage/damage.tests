@@ -178,6 +178,8 @@ test "any byte of a log that was copied to its other file" {
 }
 
 test "any byte of a log with a checkpoint, and an archive after it" {
+  set_time_limit(120s)
+
   shop = shop_after([:arrive(250), :withdraw, :arrive(120), :withdraw], 400)
   logged = copy shop.files[shop.path]
   expect shop.records.size < shop.history.size

@@ -56,6 +56,22 @@ fn surviving_events() -> List<Event> {
   events(state, "bare")
 }
 
+fn log_lines() -> List<List<u8>> {
+  log_files().flat_map(contents => (contents else []).split('\n').map(line => copy line))
+}
+
+// Returns the events that come before the first one that's in no whole line of the log's files. No
+// case ends here, so a checkpoint names every earlier truck.
+fn undamaged_events(reported: [Event], written: Set<List<u8>>) -> List<Event> {
+  whole = log_lines().filter(line => written.has(line))
+  lost = reported.find_where(event => {
+    name = if event is :opened(visit) { visit.truck[..] } else { "turbo" }
+    not whole.any(line => line.contains(name))
+  })
+
+  copy reported[..lost else reported.size]
+}
+
 fn look(way: Way) -> State {
   match way {
     :reading => store.read("shop")
@@ -79,7 +95,7 @@ fn expect_refusal(way: Way) {
 fn record_arrival(truck: Int, batch_size: Int) -> Event {
   _ = tasks.sleep(1s)
   var shop = store.open_or_create("shop", batch_size)
-  event: Event = :opened(shop.state.engine.diagnose("T{truck}", Set.of(["A"])))
+  event: Event = :opened(shop.state.engine.diagnose("truck {truck}.", Set.of(["A"])))
   shop.record(event)
   event
 }
@@ -93,7 +109,7 @@ fn record_description(batch_size: Int) {
 fn check_losses(steps: [Step], batch_size: Int, way: Way) {
   record_description(batch_size)
   var reported: List<Event> = [description()], copies: List<List<List<u8>?>> = [log_files()]
-  var is_whole = true
+  var is_whole = true, written = Set.of(log_lines())
   for at, step in steps {
     match step {
       :arrive => if is_whole { reported.push(record_arrival(at, batch_size)) }
@@ -106,7 +122,7 @@ fn check_losses(steps: [Step], batch_size: Int, way: Way) {
       }
       :remove(file) => io.remove(path_of(file))
       :accept => {
-        reported = surviving_events()
+        reported = undamaged_events(reported, written)
         expect events(store.accept_loss("shop"), "shop") == reported
         if reported.is_empty() {
           record_description(batch_size)
@@ -120,6 +136,7 @@ fn check_losses(steps: [Step], batch_size: Int, way: Way) {
 
     is_whole = surviving_events() == reported
     if is_whole { expect events(look(way), "shop") == reported } else { expect_refusal(way) }
+    if is_whole { written.extend(log_lines()) }
   }
 }
 

@@ -11,13 +11,15 @@ pub module
 import bytes { Bytes }
 import error
 import io
+import system
 import engine/audit
 import engine/engine { Engine, Event }
 import server/wal
 import ./archive
+import ./log_lines
 import ./mark
 
-part proofs/store
+part salvage, proofs/store
 
 const log_name = "log"
 
@@ -248,7 +250,8 @@ pub type Store {
   // An audit passes all that was logged, and ends with the very tables and cases that are in use.
   claim identical(audit.audited(@opened.engine, events_in(@logged)), some(@state.engine))
 
-claim never uses wal.BlockingLog.append except [Store.write]
+claim never uses wal.BlockingLog.append except [Store.write, write_new_log]
+claim never uses write_new_log except [salvage]
 claim never uses Store.write except [Store.log_once]
 claim never uses Store.log_once except [Store.record]
 claim never uses mark.save except [Store.record, accept_loss]
@@ -295,21 +298,14 @@ fn open_log(folder: Path, replay: fn([u8]) -> Bool) -> wal.BlockingLog {
   log
 }
 
-// Takes what's left of the log as the shop's whole history, and returns it. Nothing is left of a
-// log that can't be read, so its files are set aside.
+// Takes what's left of the log as the shop's whole history, and returns it.
 pub fn accept_loss(folder: Path) -> State {
   require_shop(folder)
   _lock = io.lock("{folder}/")
-  var state = State {}
-  _ = open_log(folder, saved => state.replay(saved)) catch error.Error { cause: :damaged, .. } {
-    state = State {}
-    aside: Path = "{folder}/damaged-{Clock.now().ms()}"
-    io.make_folders(aside)
-    for number in 0..2 {
-      io.rename(log_file(folder, number), "{aside}/{log_name}.{number}")
-    }
-  }
+  _ = read_before_opening(folder) catch error.Error(_) { salvage(folder) }
 
+  var state = State {}
+  _ = open_log(folder, saved => state.replay(saved))
   mark.save(folder, mark.at_end_of(state.archives, state.recent))
   state
 }
