@@ -67,6 +67,23 @@ test "a description with a mistake adds nothing" with scenarios {
   })
 }
 
+test "a stray word isn't taken for a code" with scenarios {
+  with_no_shop(() => {
+    (text, place, word) = each(
+      ("valve 5 P1=4\npump 5 P1=4 // old one\n", "slip:2", "//"),
+      ("egr-valve 18 P0404=9 P0401 17\n", "slip:1", "17"),
+      ("pump 5 P1 4", "slip:1", "4"),
+      ("pump 5 P1=4 old", "slip:1", "old"),
+    )
+    write_file("slip", text)
+    expect run_command("describe slip") == complaint(
+      2,
+      "{place}: {word} needs both a letter and a digit to be a code. If it is one, write {word}=?",
+    )
+    expect run_command("tables").exit_code == 1
+  })
+}
+
 test "a character that can't be seen doesn't hide a part" with scenarios {
   with_shop(() => {
     // Two files that each began with a byte order mark have been joined.
