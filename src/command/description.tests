@@ -97,3 +97,33 @@ test "no character inside a word makes the rest of its line vanish" {
     expect found.any((_, part) => part.links.has("LAST"))
   }
 }
+
+table Symbol   | chars: Str | is_ascii_letter: Bool | is_ascii_digit: Bool {
+  capital      | "P"        | true                  | false
+  small        | "z"        | true                  | false
+  digit        | "0"        | false                 | true
+  slash        | "/"        | false                 | false
+  question     | "?"        | false                 | false
+  other_letter | "é"        | false                 | false
+  other_digit  | "٣"        | false                 | false
+}
+
+type Symbols = List<Symbol> where 1 <= it.size <= 4
+
+test "a word is a code only if it looks like one, or has an =" (symbols: Symbols) {
+  word = symbols.map(symbol => symbol.chars).join("")
+  (before, after) = each(("", " Q1=2"), ("Q1=2 ", ""), ("Q1 ", " # why"))
+  line = "horn 1 B1\npump 3 {before}{word}"
+  looks_like_code =
+    symbols.any(symbol => symbol.is_ascii_letter) and symbols.any(symbol => symbol.is_ascii_digit)
+
+  if looks_like_code {
+    expect parse("{line}{after}") == parse("{line}=?{after}")
+  } else {
+    expect parse("{line}{after}") fails BadLine { number: 2, .. }
+  }
+
+  code = word.upper_ascii()
+  expect parse("{line}=?{after}")["pump"].links[code] == Link { is_listed: true, lit: 0, unlit: 0 }
+  expect parse("{line}=1{after}")["pump"].links[code] == Link { is_listed: true, lit: 1, unlit: 2 }
+}
