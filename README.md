@@ -46,6 +46,10 @@ in your description. The part keeps its counts, its codes and its place, and a n
 retirement has to use the new name. A part can take back a name that it had, but no other part can
 ever have it. `history` and `explain` show the names of the time.
 
+In a description, a code with no `=` has to have both an ASCII letter and a digit, so that a stray word
+isn't taken for one. A slip like `P1:4` still passes. Any code can be written with an unknown count, as
+in `ABS=?` or `559=?`, and an older shop's line that's rewritten so counts as already described.
+
 The rest of a description can't be changed, since counts never shrink. If a count or a code was
 mistyped, retire that part, and describe the right line under a new name. Retiring is final.
 

@@ -52,7 +52,7 @@ data BadInput { message: Text }
 fn describe(folder: Path, file: cli.File) -> Text {
   text = io.read_text(file.path()) catch e { fail BadInput { message: "{e}" } }
   parts = description.parse(text) catch line {
-    fail BadInput { message: "{file.text()}:{line.number}: {line.problem.message}" }
+    fail BadInput { message: "{file.text()}:{line.number}: {line.problem.message()}" }
   }
 
   if parts.is_empty() {

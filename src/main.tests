@@ -6,7 +6,7 @@ import server/scenarios {
 const parts_file = """
   valve 18 A=14
   turbo 8 A=4 B=7
-  battery 50 C
+  battery 50 C=?
   """
 
 fn with_no_shop(scene: fn()) {
@@ -53,11 +53,11 @@ test "describing parts fills the tables" with scenarios {
 test "a description with a mistake adds nothing" with scenarios {
   with_shop(() => {
     before = run_command("tables")
-    write_file("bad", "horn 1 H\npump 3")
+    write_file("bad", "horn 1 H=?\npump 3")
     expect run_command("describe bad") == complaint(2, "bad:2: a part needs at least one code")
     write_file("bad", "# nothing yet")
     expect run_command("describe bad") == complaint(2, "bad describes no parts")
-    write_file("bad", "horn 1 H\nvalve 2 A")
+    write_file("bad", "horn 1 H=?\nvalve 2 A=?")
     expect run_command("describe bad") == complaint(
       1,
       "valve is already described differently, and only repairs can change its counts",
@@ -87,7 +87,7 @@ test "a stray word isn't taken for a code" with scenarios {
 test "a character that can't be seen doesn't hide a part" with scenarios {
   with_shop(() => {
     // Two files that each began with a byte order mark have been joined.
-    write_file("joined", "\u{feff}horn 1 H\r\n\u{feff}lamp 1 H\r\n")
+    write_file("joined", "\u{feff}horn 1 H=?\r\n\u{feff}lamp 1 H=?\r\n")
     expect run_command("describe joined").exit_code == 0
     expect run_command("open --truck T1 H").exit_code == 0
     expect run_command("confirm 1 lamp") == printed("case 1 is confirmed as lamp")
@@ -448,13 +448,13 @@ test "an auditor sees each listed pair's factors, as they were" with scenarios {
 test "a case is out of date when only its pairs would change, vanish or appear" with scenarios {
   with_truck_parts(() => {
     with_pairs = run_command("open --truck T1 P0087 P0404").stdout
-    write_file("horn", "horn {each(0, 1000)} H")
+    write_file("horn", "horn {each(0, 1000)} H=?")
     expect run_command("describe horn").exit_code == 0
     expect run_command("open --truck T1 P0087 P0404").stdout == with_pairs + out_of_date(1)
     expect run_command("retire horn").exit_code == 0
     expect run_command("open --truck T1 P0087 P0404").stdout == with_pairs
 
-    write_file("lamp", "lamp 1000 L")
+    write_file("lamp", "lamp 1000 L=?")
     expect run_command("describe lamp").exit_code == 0
     without = run_command("open --truck T2 P0087 P0404").stdout
     expect without.lines()[1..] == with_pairs.lines()[1..3]
@@ -560,7 +560,7 @@ test "a rename that's refused, or a use of the old name, changes nothing" with s
     reads = ["tables", "cases", "history"]
     before = reads.map(arguments => run_command(arguments))
 
-    write_file("changed", "horn 1 H\nvalve 2 A")
+    write_file("changed", "horn 1 H=?\nvalve 2 A=?")
     for arguments in [
       "rename valve flap",
       "rename valve gate",
@@ -573,7 +573,7 @@ test "a rename that's refused, or a use of the old name, changes nothing" with s
       expect run_command(arguments) == complaint(1, "valve has been renamed, and is now gate")
     }
 
-    write_file("changed", "horn 1 H\nvalve 18 A=14\ngate 2 A")
+    write_file("changed", "horn 1 H=?\nvalve 18 A=14\ngate 2 A=?")
     expect run_command("describe changed") == complaint(
       1,
       "gate is already described differently, and only repairs can change its counts",

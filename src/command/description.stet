@@ -1,8 +1,8 @@
 // Reads the shop's description of its parts, which has a line for each:
 //
-//     egr-valve 18 P0401=14 P0404    # It failed 18 times, with P0401 lit in 14 of them.
+//     egr-valve 18 P0401=14 P0404 ABS=?    # It failed 18 times, with P0401 lit in 14 of them.
 //
-// A code with no count starts with nothing in its cells.
+// A code with no count, or with ? for one, starts with nothing in its cells.
 pub module
 
 import network/tables { Count, Link, Part }
@@ -11,14 +11,28 @@ import ./names { VisibleWord, Word }
 // This leaves room to count repairs while every count is still exact as a float.
 const max_starting_count = 1_000_000_000_000_000
 
-pub table Problem | message: Str {
-  bad_name        | "a part or a code has to be one word, with no comma, = or #"
-  invisible       | "a part or a code has an invisible character, so type it again"
-  bad_failures    | "expected the part's failure count, a whole number from 0 to 10^15"
-  bad_lit_count   | "a code's count has to be a whole number from 0 to the part's failure count"
-  no_codes        | "a part needs at least one code"
-  repeated_code   | "a code is listed twice"
-  repeated_part   | "this part is on an earlier line too"
+pub type Problem =
+  | bad_name
+  | invisible
+  | bad_failures
+  | bad_lit_count
+  | stray_word(Text)
+  | no_codes
+  | repeated_code
+  | repeated_part
+
+pub fn Problem.message(self) -> Text {
+  match self {
+    :bad_name => "a part or a code has to be one word, with no comma, = or #"
+    :invisible => "a part or a code has an invisible character, so type it again"
+    :bad_failures => "expected the part's failure count, a whole number from 0 to 10^15"
+    :bad_lit_count => "a code's count has to be a whole number from 0 to the part's failure count"
+    :stray_word(word) =>
+      "{word} needs both a letter and a digit to be a code. If it is one, write {word}=?"
+    :no_codes => "a part needs at least one code"
+    :repeated_code => "a code is listed twice"
+    :repeated_part => "this part is on an earlier line too"
+  }
 }
 
 pub data BadLine { number: Int, problem: Problem }
@@ -58,9 +72,17 @@ fn add_line(edit parts: Map<Text, Part>, line: Str) {
 fn parse_link(word: Str, failures: Count) -> (Text, Link) {
   (before, after) = word.cut('=')
   code = names.code(parse_name(before))
-  digits = after else return (code, Link { is_listed: true, lit: 0, unlit: 0 })
+  if after is none and not looks_like_code(word) { fail Problem.stray_word(word) }
+  digits = after else "?"
+  if digits == "?" { return (code, Link { is_listed: true, lit: 0, unlit: 0 }) }
+
   lit = parse_count(digits, failures) else fail Problem.bad_lit_count
   (code, Link { is_listed: true, lit, unlit: failures - lit })
+}
+
+// A code can never be taken back, so a remark or a misplaced count mustn't pass for one.
+fn looks_like_code(word: Str) -> Bool {
+  word.bytes.any(byte => byte.is_letter()) and word.bytes.any(byte => byte.is_digit())
 }
 
 fn parse_name(text: Str) -> VisibleWord {

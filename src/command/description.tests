@@ -12,7 +12,7 @@ test "reads parts, with or without a count for each code" {
 }
 
 test "a lone carriage return ends a line" {
-  expect parse("pump 3 A=1\rvalve 5 B=2 # sticks\rhorn 7 C\r").keys() == ["pump", "valve", "horn"]
+  expect parse("pump 3 A=1\rvalve 5 B=2 # sticks\rhorn 7 C1\r").keys() == ["pump", "valve", "horn"]
 }
 
 test "a # inside a code isn't taken for a comment" {
@@ -30,15 +30,18 @@ test "says which line is wrong, and why" {
     ("pump 3", Problem.no_codes),
     ("pump 3 A=4", Problem.bad_lit_count),
     ("pump 3 A=", Problem.bad_lit_count),
+    ("pump 3 A=??", Problem.bad_lit_count),
+    ("pump 3 A1 abs", Problem.stray_word("abs")),
+    ("pump 3 =?", Problem.bad_name),
     ("pump 3 =1", Problem.bad_name),
     ("pump 3 A,B", Problem.bad_name),
     ("pump, 3 A", Problem.bad_name),
     ("pump 3 A\u{200b}", Problem.invisible),
-    ("pump 3 A a=1", Problem.repeated_code),
-    ("HORN 3 A", Problem.repeated_part),
+    ("pump 3 A=? a=1", Problem.repeated_code),
+    ("HORN 3 A1", Problem.repeated_part),
   )
 
-  expect (parse("horn 1 B\n{line}") catch e {
+  expect (parse("horn 1 B1\n{line}") catch e {
     expect e == BadLine { number: 2, problem }
     Map()
   }).is_empty()
@@ -49,7 +52,7 @@ test "any line is read or refused, without a panic" (words: List<Text>, failures
 }
 
 test "a description that's accepted means what it looks like, whatever is hidden in it" {
-  seen = "horn 1 B\npump 3 AC=2 D"
+  seen = "horn 1 B1\npump 3 AC=2 D1"
   meant = parse(seen)
   for point in 0..0x110000 {
     hidden = Char.of(u32(point)) else continue
@@ -80,7 +83,7 @@ test "each line gives just its own part, however it's laid out" (lines: List<Lin
       meant["part-{at}"] = Part { failures, links: Map.of_pairs([("C{at}", link)]) }
     }
 
-    if line.has_comment { text.add("#horn 1 B") }
+    if line.has_comment { text.add("#horn 1 B1") }
     text.add(line.end.chars)
   }
 
@@ -88,13 +91,13 @@ test "each line gives just its own part, however it's laid out" (lines: List<Lin
 }
 
 test "no character inside a word makes the rest of its line vanish" {
-  line = "pump 12 AB=10 CD=3 LAST"
+  line = "pump 12 AB=10 CD=3 LAST1"
   stray = Char(u8(each(0..128)))
-  for at in 1..line.size - "LAST".size {
+  for at in 1..line.size - "LAST1".size {
     if line[at - 1] == ' ' { continue }
 
     found = parse("{line[..at]}{stray}{line[at..]}") catch _ { continue }
-    expect found.any((_, part) => part.links.has("LAST"))
+    expect found.any((_, part) => part.links.has("LAST1"))
   }
 }
 
