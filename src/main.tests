@@ -638,6 +638,32 @@ test "what was done before a rename can be repeated under either name" with scen
   })
 }
 
+test "a name is the same however its accents are encoded, and in any case" with scenarios {
+  with_no_shop(() => {
+    write_file("right", "k\u{fc}hler 5 P1=4 ABS=?\npump 8 P1=6 P2  # old one\n")
+    expect run_command("describe right").stdout == "added 2 parts, for a total of 2\n"
+    write_file("pasted", "ku\u{308}hler 5 P1=4 abs=?\npump 8 P1=6 P2=?\n")
+    expect run_command("describe pasted") == printed("added 0 parts, for a total of 2")
+    expect run_command("rename pump ku\u{308}hler")
+      == complaint(1, "another part has or once had the name kühler")
+    expect run_command("open --truck T1 P1 ABS") == printed("""
+      case 1: truck T1, codes ABS P1
+      1.  kühler  98.6%  0.9856503140056939
+      2.  pump     1.4%  0.014349685994306003
+      """)
+    expect run_command("confirm 1 KÜHLER") == printed("case 1 is confirmed as kühler")
+    expect run_command("tables") == printed("""
+      part    failures  code  lit  unlit
+      kühler         6
+                        P1      5      1
+                        ABS     1      0
+      pump           8
+                        P1      6      2
+                        P2      0      0
+      """)
+  })
+}
+
 // These are all as long as the twin's names, such as @0@, so that columns line up alike.
 type Label = zed | yak | elk | owl | emu
 
