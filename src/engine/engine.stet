@@ -141,7 +141,7 @@ spec fn Engine.is_in_order(self, pair: Pair) -> Bool {
 }
 
 // These two find the part that has or ever had the name.
-fn Engine.has_part(self, name: Str) -> Bool { @tables.parts.has(@names.key(name)) }
+internal fn Engine.has_part(self, name: Str) -> Bool { @tables.parts.has(@names.key(name)) }
 fn Engine.place(self, name: Str) -> Int? { @tables.parts.position(@names.key(name)) }
 
 // Ranks these codes by the tables as they are now.

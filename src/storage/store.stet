@@ -14,6 +14,7 @@ import io
 import system
 import engine/audit
 import engine/engine { Engine, Event }
+import engine/spelling
 import server/wal
 import ./archive
 import ./log_lines
@@ -313,6 +314,9 @@ pub fn accept_loss(folder: Path) -> State {
 // Once this has succeeded, the event may be reported as recorded.
 pub fn Store.record(edit self, event: Event) {
   proved require @state.engine.gave_ranking(event)
+
+  // A replay can't ask this, since an older shop's history may break it.
+  proved require spelling.keeps_names_apart(@state.engine, event)
 
   // An audit checks no pairs for a case that looks like an earlier version's.
   proved require if event is :opened(visit) { visit.two_parts is not :not_considered }
