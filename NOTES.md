@@ -1,9 +1,7 @@
 # Notes
 
 ## Open questions about the spec
-- May a new part be described under a name that another part used to have? The ticket on renaming
-  forbids that only for `rename`. For now it's refused for `describe` too, since the old name would
-  then mean two parts, and the first couldn't be renamed back.
+None.
 
 ## Rules that must always hold
 1. A learned count is a whole number, and never shrinks, unless the shop accepts a loss (rule 11).
@@ -27,7 +25,8 @@
     code.
 13. A rename changes only a name. The next truck gets the same probabilities, to the last digit and in
     the same order, as it would have without it.
-14. No two parts ever have the same name.
+14. No two parts ever have the same name, byte for byte. No command gives a part, new or renamed, a
+    name that another has or had, however it's spelled.
 15. `accept-loss` never keeps an event that's damaged, or one that follows a lost one.
 
 ## Other rules that a user would notice
@@ -39,9 +38,16 @@
   pairs reach 10%, numbers that differ by less than 1 part in 10^12 count as equal there.
 - An open case never expires. It stays on the list of open cases until it's confirmed or withdrawn.
 - A confirmation can't be undone, because that would shrink a count.
-- Codes are folded to upper case and parts to lower case (ASCII only). Each is one word, with no
-  comma, `=` or `#`. A new one can't have an invisible character, such as a zero-width space or
-  joiner. A truck's name is any printable text, and is compared exactly.
+- Codes are folded to upper case and parts to lower case (ASCII only), and are then kept and printed
+  so. Each is one word, with no comma, `=` or `#`. A new one can't have an invisible character, such as
+  a zero-width space or joiner. A truck's name is any printable text, and is compared exactly.
+- Parts' names are compared by Unicode's default rules for case, so ß is the same as ss, and Turkish ı
+  isn't the same as I. Accents count.
+- Renaming a part to another spelling of its present name is a bad command line, and two spellings of
+  one name make a bad description, unless they're those of two parts in an older shop.
+- In such a shop, a spelling that's neither part's own finds the one that still has the name, and is
+  refused if both or neither do. A description's line under it is taken for one of them, and adds
+  nothing. Once either is renamed, it can't take that name back, since the other has had it.
 - A description's lines end in LF, CR LF or CR. A comment begins at a word that starts with `#`.
 - The order of a case's codes doesn't matter, and a code that's entered twice counts once.
 - A code that no part is known to raise is accepted with a note, even if that leaves no candidates. A
@@ -49,7 +55,7 @@
 - Any described part that isn't retired can be confirmed, alone or with another, whether or not the
   ranking listed it. A confirmation can be repeated with just the same parts, in either order, even
   after one is retired. One that adds or drops a part is refused.
-- Naming one part twice, in any letter case, or naming three, is a bad command line.
+- Naming one part twice, in any spelling, or naming three, is a bad command line.
 - A two-part repair goes by the codes that each part is known to raise when it's confirmed.
 - Retiring is final. The other parts' probabilities are then just what they'd be had that part never
   been described. Describing its line again adds nothing, and it still counts in `describe`'s total.

@@ -46,6 +46,10 @@ in your description. The part keeps its counts, its codes and its place, and a n
 retirement has to use the new name. A part can take back a name that it had, but no other part can
 ever have it. `history` and `explain` show the names of the time.
 
+Part names that differ only in case, or in how an accent is encoded, are one name in every command. An
+older shop that already has two such parts keeps both. Each is found by its own spelling, which you can
+copy from `tables`, and can be renamed.
+
 In a description, a code with no `=` has to have both an ASCII letter and a digit, so that a stray word
 isn't taken for one. A slip like `P1:4` still passes. Any code can be written with an unknown count, as
 in `ABS=?` or `559=?`, and an older shop's line that's rewritten so counts as already described.
@@ -122,8 +126,10 @@ Proved, of the tables and cases:
   always be withdrawn, or confirmed with any one or two described parts that aren't retired, and with
   no other.
 - A part is retired only by its own event, and stays retired. Retiring changes no count and no case.
-- No two parts ever have the same name, and a name that one part has had never passes to another.
-  Names are compared byte for byte, so two can still look the same, as Unicode's two forms of ü do.
+- No two parts ever have the same name, byte for byte, and a name that one part has had never passes
+  to another. Nor does any command give a part such a name in another spelling, going by the library's
+  `unicode.name_key`. Finding a part by another spelling is only tested, so the rules in this list are
+  for names as the shop spells them.
 - Any part can be renamed, unless another part has or had the new name. A rename changes no other
   name, and no count or case. The next truck gets the very same probabilities and pairs, in the same
   order. That each report then prints the right name is only tested.
@@ -176,7 +182,8 @@ Only tested:
   the probabilities that they'd have without it.
 - Pairs follow "Two failed parts", and so do the factors that `explain` shows. Equal pairs are in the
   order of the description. A two-part repair never makes its parts less likely together.
-- Apart from the names, a shop with renamed parts prints what it would without the renames.
+- Apart from the names, a shop with renamed parts prints what it would without the renames, and a shop
+  does the same however its names are spelled.
 - A restart on the saved files gives identical probabilities and counts, and the whole history in
   order. Damage to the log or an archive is reported.
 - A shop is refused, and left unchanged, just when its log lacks a reported event, and never because
@@ -188,6 +195,7 @@ Only tested:
   reported or shown. Commands that run at once act as if they took turns.
 - A shop that the first version wrote, which is kept in test/kept, still opens, passes its audit and
   prints the same reports, and so do one with retired parts, one with pairs and one with renames.
+  One whose parts' names differ only in spelling keeps them all.
   Generated shops' rankings have the bits that the first version gave.
 - Reading descriptions and command lines, turning them into events, and the wording of what's printed.
 
@@ -200,6 +208,6 @@ time grows with the square of the candidates, and was 5 s for 20,000.
 | Where | What |
 |-|-|
 | src/network | The count tables, the ranking and the pairs |
-| src/engine | Cases, the parts' names, the events that change them, and the audit |
+| src/engine | Cases, the parts' names and their spellings, the events that change them, and the audit |
 | src/storage | The write-ahead log, its checkpoints, the archives of older history, the mark in last-reported, and salvaging a damaged log |
 | src/command, src/main.stet | Reading descriptions, wording reports, and the command line |

@@ -3,12 +3,13 @@ import cli
 import error
 import io
 import system
-import command/description
+import command/description { BadLine }
 import command/names { Truck, VisibleWord, Word }
 import command/report
 import engine/audit { Replay }
-import engine/engine
-import engine/naming { Rename }
+import engine/engine { Engine }
+import engine/spelling
+import network/tables { Part }
 import storage/store
 
 // Ranks the likely causes of a truck's fault codes, and learns from confirmed repairs.
@@ -49,9 +50,26 @@ const exit_audit_failed: u8 = 5
 
 data BadInput { message: Text }
 
+// Only an older shop can tell two spellings of a name apart, so it's read just when both turn up.
+fn shop_if_any(folder: Path) -> Engine {
+  store.read(folder).engine catch store.NoShop(_) { Engine.new() }
+}
+
+fn is_one_name(folder: Path, one: Str, other: Str) -> Bool {
+  one == other
+    or (spelling.is_alike(one, other)
+      and not spelling.are_two_parts(shop_if_any(folder), one, other))
+}
+
+fn parse_description(folder: Path, text: Str) -> Map<Text, Part> {
+  description.parse(text) catch BadLine { problem: :respelled_part, .. } {
+    description.parse(text, shop_if_any(folder))
+  }
+}
+
 fn describe(folder: Path, file: cli.File) -> Text {
   text = io.read_text(file.path()) catch e { fail BadInput { message: "{e}" } }
-  parts = description.parse(text) catch line {
+  parts = parse_description(folder, text) catch BadLine(line) {
     fail BadInput { message: "{file.text()}:{line.number}: {line.problem.message()}" }
   }
 
@@ -61,7 +79,7 @@ fn describe(folder: Path, file: cli.File) -> Text {
 
   var shop = store.open_or_create(folder)
   had = shop.state.engine.tables.parts.size
-  shop.record(:described(parts))
+  shop.record(:described(spelling.of_lines(shop.state.engine, parts)))
   has = shop.state.engine.tables.parts.size
   "added {(has - had).with_noun("part", "parts")}, for a total of {has}\n"
 }
@@ -95,17 +113,21 @@ fn open_case(folder: Path, truck: Str, words: [VisibleWord]) -> Text {
   text + report.unknown_codes(shop.state.engine.tables, codes)
 }
 
-fn confirm(folder: Path, number: Int, part: Str) -> Text {
+fn confirm(folder: Path, number: Int, name: Str) -> Text {
   var shop = store.open(folder)
+  part = spelling.find(shop.state.engine, name)
   shop.record(:confirmed(number, part))
   "case {number} is confirmed as {shop.state.engine.names.current(part)}\n"
 }
 
 fn confirm_pair(folder: Path, number: Int, one: Str, other: Str) -> Text {
-  if one == other { fail BadInput { message: "{one} is named twice" } }
+  if is_one_name(folder, one, other) { fail BadInput { message: "{one} is named twice" } }
 
   var shop = store.open(folder)
-  pair = shop.state.engine.pair_of(one, other)
+  pair = shop.state.engine.pair_of(
+    spelling.find(shop.state.engine, one),
+    spelling.find(shop.state.engine, other),
+  )
   shop.record(:confirmed_pair(number, pair))
   "case {number} is confirmed as {report.both(shop.state.engine.names.current_pair(pair))}\n"
 }
@@ -116,20 +138,22 @@ fn withdraw(folder: Path, number: Int) -> Text {
   "case {number} is withdrawn\n"
 }
 
-fn retire(folder: Path, part: Str) -> Text {
+fn retire(folder: Path, name: Str) -> Text {
   var shop = store.open(folder)
+  part = spelling.find(shop.state.engine, name)
   shop.record(:retired(part))
   "{shop.state.engine.names.current(part)} is retired\n"
 }
 
 fn rename(folder: Path, from: Str, to: Str) -> Text {
-  if from == to {
+  if is_one_name(folder, from, to) {
     fail BadInput { message: "the new name is the same as the old, {from}" }
   }
 
   var shop = store.open(folder)
-  shop.record(:renamed(Rename { from, to }))
-  "{from} is now {to}\n"
+  spelled = spelling.of_rename(shop.state.engine, from, to)
+  shop.record(:renamed(spelled))
+  "{spelled.from} is now {spelled.to}\n"
 }
 
 fn history(folder: Path) -> Text {

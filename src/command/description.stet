@@ -5,6 +5,9 @@
 // A code with no count, or with ? for one, starts with nothing in its cells.
 pub module
 
+import unicode
+import engine/engine { Engine }
+import engine/spelling
 import network/tables { Count, Link, Part }
 import ./names { VisibleWord, Word }
 
@@ -20,6 +23,7 @@ pub type Problem =
   | no_codes
   | repeated_code
   | repeated_part
+  | respelled_part
 
 pub fn Problem.message(self) -> Text {
   match self {
@@ -32,16 +36,18 @@ pub fn Problem.message(self) -> Text {
     :no_codes => "a part needs at least one code"
     :repeated_code => "a code is listed twice"
     :repeated_part => "this part is on an earlier line too"
+    :respelled_part => "this part is on an earlier line too, in another spelling"
   }
 }
 
 pub data BadLine { number: Int, problem: Problem }
 
-pub fn parse(text: Str) -> Map<Text, Part> fails BadLine {
-  var parts = Map<Text, Part>()
+// Two lines may spell one name in two ways only if `shop` already has a part under each.
+pub fn parse(text: Str, shop: Engine = Engine.new()) -> Map<Text, Part> fails BadLine {
+  var parts = Map<Text, Part>(), spellings = Map<Text, Text>()
   for at, line in text.replace("\r\n", "\n").replace("\r", "\n").lines() {
     // Files that have been joined may each begin with a byte order mark.
-    add_line(edit parts, line.trim_prefix("\u{feff}")) catch problem {
+    add_line(edit parts, edit spellings, shop, line.trim_prefix("\u{feff}")) catch problem {
       fail BadLine { number: at + 1, problem }
     }
   }
@@ -49,13 +55,17 @@ pub fn parse(text: Str) -> Map<Text, Part> fails BadLine {
   parts
 }
 
-fn add_line(edit parts: Map<Text, Part>, line: Str) {
+// `spellings` has the first spelling of each name so far, by its `name_key`.
+fn add_line(edit parts: Map<Text, Part>, edit spellings: Map<Text, Text>, shop: Engine, line: Str) {
   var words = line.words().list()
   if words.find_where(word => word.starts_with("#")) is some(comment) { words.truncate(comment) }
   if words.is_empty() { return }
 
   name = names.part(parse_name(words[0]))
   if parts.has(name) { fail Problem.repeated_part }
+  first = spellings.get_or_insert(unicode.name_key(name), name)
+  if first != name and not spelling.are_two_parts(shop, first, name) { fail Problem.respelled_part }
+
   failures = parse_count(words.get(1) else "", max_starting_count) else fail Problem.bad_failures
 
   var links = Map<Text, Link>()

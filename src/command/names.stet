@@ -22,7 +22,9 @@ fn is_word(text: Str) -> Bool {
     and text.chars.all(c => not c.is_space() and c is not ',' | '=' | '#')
 }
 
+// This is how a new name is kept and printed. engine/spelling decides which names are the same.
 pub fn part(word: Word) -> Text { word.lower_ascii() }
+
 pub fn code(word: VisibleWord) -> Text { word.upper_ascii() }
 
 expect is_word("SPN-3251/0") and is_word("kühler")

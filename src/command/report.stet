@@ -19,6 +19,7 @@ pub fn refusal(reason: Refusal) -> Text {
     :retired_part(part) => "{part} is retired, so no repair can be counted for it"
     :former_name(name, current) => "{name} has been renamed, and is now {current}"
     :name_taken(name) => "another part has or once had the name {name}"
+    :ambiguous_name(name) => "{name} could be more than one part, so copy its name from tables"
     :unknown_case(number) => "there's no case {number}"
     :already_confirmed(number, part) => "case {number} is already confirmed as {part}"
     :already_confirmed_pair(number, first, second) =>

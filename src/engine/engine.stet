@@ -41,6 +41,7 @@ pub type Refusal =
   | retired_part(Text)
   | former_name(name: Text, current: Text)
   | name_taken(Text)
+  | ambiguous_name(Text)
   | unknown_case(Int)
   | already_confirmed(number: Int, part: Text)
   | already_confirmed_pair(number: Int, first: Text, second: Text)
