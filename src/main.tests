@@ -929,6 +929,16 @@ test "the history lists each event once, in order" with scenarios {
   })
 }
 
+test "the history lists only the parts that a description added" with scenarios {
+  with_truck_parts(() => {
+    expect run_command("retire boost-hose").exit_code == 0
+    expect run_command("rename egr-valve egr-b").exit_code == 0
+    write_file("truck-parts", "{truck_parts}\nhorn 1 B1")
+    expect run_command("describe truck-parts") == printed("added 1 part, for a total of 5")
+    expect events_in_history().last() == "described horn"
+  })
+}
+
 test "a command that's run twice counts once" with scenarios {
   with_open_case(() => {
     change = each(Change.all)
