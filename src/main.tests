@@ -939,6 +939,37 @@ test "the history lists only the parts that a description added" with scenarios 
   })
 }
 
+type PartsChange = describe(List<Label>) | rename(Label, Label) | retire(Label)
+type PartsChanges = List<PartsChange> where it.size <= 10
+
+fn parts_in_tables() -> List<Text> {
+  rows = run_command("tables").stdout.lines().filter(row => not row.starts_with(" "))
+  rows[1..].map(row => "{row.cut(' ').0}")
+}
+
+test "the history shows each description as the rows that it added to the tables" (
+  changes: PartsChanges,
+) with scenarios {
+  with_shop(() => {
+    var expected: List<Text> = ["described valve turbo battery"]
+    for change in [PartsChange.describe([:zed]), :rename(:zed, :owl)] + changes {
+      match change {
+        :describe(labels) => {
+          had = parts_in_tables().size
+          write_file("lines", Set.of(labels.map(label => "{label.name} 1 A1")).keys().join("\n"))
+          _ = run_command("describe lines")
+          added = parts_in_tables()[had..]
+          if not added.is_empty() { expected.push("described {added.join(" ")}") }
+        }
+        :rename(from, to) => _ = run_command("rename {from.name} {to.name}")
+        :retire(part) => _ = run_command("retire {part.name}")
+      }
+    }
+
+    expect events_in_history().filter(event => event.starts_with("described")) == expected
+  })
+}
+
 test "a command that's run twice counts once" with scenarios {
   with_open_case(() => {
     change = each(Change.all)
