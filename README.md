@@ -197,6 +197,7 @@ Only tested:
   prints the same reports, and so do one with retired parts, one with pairs and one with renames.
   One whose parts' names differ only in spelling keeps them all.
   Generated shops' rankings have the bits that the first version gave.
+- `history` shows a description as just the parts that it added, in order.
 - Reading descriptions and command lines, turning them into events, and the wording of what's printed.
 
 With 500 parts and 10,000 cases (22 MB), the daily commands took 0.02 s, `history` and `explain`

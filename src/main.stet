@@ -157,10 +157,12 @@ fn rename(folder: Path, from: Str, to: Str) -> Text {
 }
 
 fn history(folder: Path) -> Text {
-  var text = "", last_case = 0
+  var text = "", last_case = 0, had = Set<Text>()
   store.read(folder).each_entry(folder, entry => {
     if entry.event is :opened(_) { last_case += 1 }
-    text.add(report.history_line(entry.at, entry.event, last_case))
+    text.add(report.history_line(entry.at, entry.event, last_case, had))
+    if entry.event is :described(parts) { had.extend(parts.keys()) }
+    if entry.event is :renamed(renamed) { had.add(renamed.to) }
   })
 
   text

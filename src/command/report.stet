@@ -110,10 +110,11 @@ pub fn open_cases(shop: Engine) -> Text {
   if rows.size == 1 { "no open cases\n" } else { unicode.format_table(rows, [:right]) }
 }
 
-// `last_case` is the number of the newest case, once this event has happened.
-pub fn history_line(at: Moment, event: Event, last_case: Int) -> Text {
+// `last_case` is the number of the newest case, once this event has happened. `had` is every name
+// that a part had before it, since a description is logged with the lines that it only repeats.
+pub fn history_line(at: Moment, event: Event, last_case: Int, had: Set<Text>) -> Text {
   what = match event {
-    :described(parts) => "described {parts.keys().join(" ")}"
+    :described(parts) => "described {parts.keys().filter(name => not had.has(name)).join(" ")}"
     :opened(visit) => "opened {case_title(last_case, visit)}"
     :confirmed(number, part) => "confirmed case {number} as {part}"
     :confirmed_pair(number, pair) => "confirmed case {number} as {both(pair)}"

@@ -1,3 +1,13 @@
+$ history
+2027-01-07T17:02:15.734481Z described kühler pump öl fan
+2027-01-07T17:02:15.737533Z described kühler
+2027-01-07T17:02:15.741756Z renamed öl to Öl
+2027-01-07T17:02:15.745373Z renamed fan to öl
+2027-01-07T17:02:15.748341Z opened case 1: truck T1, codes P1
+2027-01-07T17:02:15.751433Z opened case 2: truck T2, codes P1
+2027-01-07T17:02:15.754748Z opened case 3: truck T3, codes P1
+2027-01-07T17:02:15.758070Z opened case 4: truck T4, codes P1
+2027-01-07T17:02:15.761128Z confirmed case 1 as kühler
 $ audit
 every ranking and every count was reproduced bit for bit
 cases: 1 confirmed, 0 withdrawn, 3 open
