@@ -113,6 +113,11 @@ ranking of single parts.
 A two-part repair touches both parts' failures. For each part, it touches the lit cell of each active
 code that the part is already known to raise, and the unlit cell of every other code.
 
+Nobody can tell which part lit a code that both raise, so both count it. That can make one part enough
+to explain the codes, so the pair's own probability can fall for the next truck, even below the 10% at
+which pairs are shown. With `sensor 12 P0101=11 P0299=1` and `hose 20 P0299=17`, confirming both for
+P0101 P0299 takes that pair from 38.5% to 32.1%.
+
 ## What's proved, and what's tested
 
 Proved, of the tables and cases:
@@ -181,7 +186,9 @@ Only tested:
   equal probabilities are in the order of the description. With a part retired, the others get just
   the probabilities that they'd have without it.
 - Pairs follow "Two failed parts", and so do the factors that `explain` shows. Equal pairs are in the
-  order of the description. A two-part repair never makes its parts less likely together.
+  order of the description.
+- After a two-part repair, its parts' probabilities in the single ranking never add up to less for the
+  same codes, apart from rounding. The pair's own probability can fall.
 - Apart from the names, a shop with renamed parts prints what it would without the renames, and a shop
   does the same however its names are spelled.
 - A restart on the saved files gives identical probabilities and counts, and the whole history in

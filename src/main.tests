@@ -468,6 +468,16 @@ test "a case is out of date when only its pairs would change, vanish or appear" 
   })
 }
 
+test "a pair's own probability can fall when it's confirmed" with scenarios {
+  with_no_shop(() => {
+    write_file("shared", "sensor 12 P0101=11 P0299=1\nhose 20 P0299=17")
+    expect run_command("describe shared").exit_code == 0
+    expect run_command("open --truck T1 P0101 P0299").stdout.ends_with("sensor and hose: 38.5%\n")
+    expect run_command("confirm 1 sensor hose").exit_code == 0
+    expect run_command("open --truck T2 P0101 P0299").stdout.ends_with("sensor and hose: 32.1%\n")
+  })
+}
+
 test "two parts that weren't ranked can be confirmed, and learn no code" with scenarios {
   with_shop(() => {
     expect run_command("open --truck T1 Z").exit_code == 0

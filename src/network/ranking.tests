@@ -150,7 +150,7 @@ test "a repair makes its part likelier for the same codes" (
   }
 }
 
-test "a two-part repair never makes its parts less likely together, for the same codes" (
+test "a two-part repair never lowers the sum of its parts' probabilities, for the same codes" (
   rows: List<Row>,
   repairs: List<(PartName, List<Code>)>,
   active: List<Code>,
