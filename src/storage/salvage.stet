@@ -37,11 +37,9 @@ fn State.progress(self) -> (Int, Int) { (@archives.size, @recent.size) }
 // Returns none if the library can't read the log.
 fn readable_progress(folder: Path) -> (Int, Int)? {
   var state = State {}
-  wal.read(folder, log_name, saved => state.replay(saved)) catch error.Error {
-    cause: :damaged | :missing,
-    ..,
-  } {
-    return none
+  wal.read(folder, log_name, saved => state.replay(saved)) catch e {
+    if e.cause is :damaged | :missing { return none }
+    fail e
   }
 
   state.progress()
