@@ -16,16 +16,23 @@ pub spec fn keeps_names_apart(shop: Engine, event: Event) -> Bool {
   match event {
     :described(parts) => every name, _ in parts {
       shop.has_part(name) or every other: Text {
-        if (shop.has_part(other) or parts.has(other)) and is_alike(other, name) { other == name }
+        if (shop.has_part(other) or parts.has(other)) and has_same_key(other, name) {
+          other == name
+        }
       }
     }
     :renamed(rename) => every other: Text {
-      if shop.has_part(other) and is_alike(other, rename.to) {
+      if shop.has_part(other) and has_same_key(other, rename.to) {
         shop.names.key(other) == shop.names.key(rename.from)
       }
     }
     :opened(_) | :confirmed(_, _) | :confirmed_pair(_, _) | :withdrawn(_) | :retired(_) => true
   }
+}
+
+// This doesn't call `is_alike`, so that a slip there can't weaken the rule too.
+spec fn has_same_key(one: Str, other: Str) -> Bool {
+  unicode.name_key(one) == unicode.name_key(other)
 }
 
 // Returns true if each of these is exactly a name that a part has or had, and the parts differ.
