@@ -2,33 +2,9 @@
 import server/scenarios {
   CommandResult, check_all_or_nothing, check_concurrent, run_command, write_file,
 }
-
-const parts_file = """
-  valve 18 A=14
-  turbo 8 A=4 B=7
-  battery 50 C=?
-  """
-
-fn with_no_shop(scene: fn()) {
-  scenarios.run(
-    main,
-    autostart: false,
-    files: [("parts", parts_file), ("more", "pump 3 B=2")],
-    scene,
-  )
-}
-
-fn with_shop(scene: fn()) {
-  with_no_shop(() => {
-    expect run_command("describe parts").stdout == "added 3 parts, for a total of 3\n"
-    scene()
-  })
-}
-
-fn printed(lines: Str) -> CommandResult { CommandResult { stdout: "{lines}\n" } }
-
-fn complaint(exit_code: Int, message: Str) -> CommandResult {
-  CommandResult { exit_code, stderr: "diagnoser: {message}\n" }
+import ./tests/helpers {
+  Change, Label, complaint, events_in_history, expect_lost_events, log_files, out_of_date,
+  parts_file, printed, truck_parts, with_no_shop, with_open_case, with_shop, with_truck_parts,
 }
 
 test "describing parts fills the tables" with scenarios {
@@ -134,10 +110,6 @@ test "a code that nobody described is learned from a repair" with scenarios {
       == printed("case 2: truck T2, codes Z\n1.  battery  100.0%  1")
     expect run_command("tables").stdout.contains("Z       1     50  learned")
   })
-}
-
-fn out_of_date(number: Int) -> Text {
-  "note: this ranking is out of date. For a new one, withdraw case {number} and open it again\n"
 }
 
 test "a truck that's entered again is told if its ranking is out of date" with scenarios {
@@ -310,25 +282,6 @@ test "a case is listed until it ends, and ends only once" with scenarios {
   })
 }
 
-// The commands that change a shop in which case 1 is open.
-table Change      | arguments: Str {
-  describe        | "describe more"
-  open            | "open --truck T2 A B"
-  confirm         | "confirm 1 turbo"
-  confirm_another | "confirm 1 valve"
-  confirm_pair    | "confirm 1 turbo valve"
-  withdraw        | "withdraw 1"
-  retire          | "retire turbo"
-  rename          | "rename turbo blower"
-}
-
-fn with_open_case(scene: fn()) {
-  with_shop(() => {
-    expect run_command("open --truck T1 A B").exit_code == 0
-    scene()
-  })
-}
-
 test "a two-part repair is one repair, in whichever order it's named" with scenarios {
   with_open_case(() => {
     confirmed = printed("case 1 is confirmed as valve and turbo")
@@ -353,21 +306,6 @@ test "a two-part repair is one repair, in whichever order it's named" with scena
       """)
     expect events_in_history()[2..] == ["confirmed case 1 as valve and turbo", "retired valve"]
     expect run_command("audit").stdout.ends_with("cases: 1 confirmed, 0 withdrawn, 0 open\n")
-  })
-}
-
-const truck_parts = """
-  egr-valve 18 P0401=14 P0404=9
-  turbo-actuator 8 P0299=7 P0401=4
-  boost-hose 12 P0299=11 P0101
-  fuel-pump 5 P0087=5
-  """
-
-fn with_truck_parts(scene: fn()) {
-  with_no_shop(() => {
-    write_file("truck-parts", truck_parts)
-    expect run_command("describe truck-parts").stdout == "added 4 parts, for a total of 4\n"
-    scene()
   })
 }
 
@@ -557,10 +495,6 @@ test "a mistyped name is corrected, and the part keeps all that's known of it" w
       "confirmed case 1 as egr-valve and boost-hose",
     ]
   })
-}
-
-fn events_in_history() -> List<Text> {
-  run_command("history").stdout.lines().map(line => "{line.cut(' ').1 else ""}")
 }
 
 test "a rename that's refused, or a use of the old name, changes nothing" with scenarios {
@@ -773,9 +707,6 @@ test "a description with two spellings of a name is refused, and starts no shop"
     expect scenarios.read_file_bytes("data/log.0") is none
   })
 }
-
-// These are all as long as the twin's names, such as @0@, so that columns line up alike.
-type Label = zed | yak | elk | owl | emu
 
 // A name that's drawn freely is seldom that of a renamed part, so one can be picked by its place.
 type Pick = named(Label) | part_at(u8)
@@ -993,10 +924,6 @@ test "a command that's run twice counts once" with scenarios {
 const every_command: List<Text> = Change.all.map(change => "{change.arguments}")
   + ["cases", "tables", "history", "explain 1", "audit"]
 
-fn log_files() -> List<(Text, List<u8>)> {
-  ["data/log.0", "data/log.1"].map(path => ("{path}", scenarios.read_file_bytes(path) else []))
-}
-
 // Puts back the log from when case 1 was open, after that's been confirmed and case 2 opened.
 fn with_old_log(scene: fn()) {
   with_open_case(() => {
@@ -1006,14 +933,6 @@ fn with_old_log(scene: fn()) {
     for (path, contents) in copies { write_file(path, contents) }
     scene()
   })
-}
-
-fn expect_lost_events(arguments: Str) {
-  before = log_files()
-  refused = run_command(arguments)
-  expect refused.exit_code == 3 and refused.stdout == ""
-  expect refused.stderr.contains("the log has lost events")
-  expect log_files() == before
 }
 
 test "an older copy of the log stops every command" with scenarios {
