@@ -1,7 +1,9 @@
 // Names that differ only in case, or in how an accent is encoded. An older shop that has two such
 // parts is tried by test/kept-shop.sh.
 import server/scenarios { CommandResult, run_command, write_file }
-import ./helpers { complaint, events_in_history, printed, with_no_shop, with_open_case }
+import ./helpers {
+  complaint, events_in_history, expect_lost_events, printed, with_no_shop, with_open_case,
+}
 
 test "a name is the same however its accents are encoded, and in any case" with scenarios {
   with_no_shop(() => {
@@ -57,6 +59,24 @@ test "a description with two spellings of a name is refused, and starts no shop"
     expect run_command("describe twice")
       == complaint(2, "twice:2: this part is on an earlier line too, in another spelling")
     expect scenarios.read_file_bytes("data/log.0") is none
+  })
+}
+
+test "a mistake is found without reading the shop, unless it's two spellings of a name"
+    with scenarios {
+  with_open_case(() => {
+    write_file("data/log.0", "")
+    write_file("data/log.1", "")
+    write_file("earlier", "öl 5 P1=4\npump 5\nÖL 5 P1=4")
+    expect run_command("describe earlier")
+      == complaint(2, "earlier:2: a part needs at least one code")
+    expect run_command("confirm 1 öl öl") == complaint(2, "öl is named twice")
+    expect run_command("rename öl öl") == complaint(2, "the new name is the same as the old, öl")
+
+    write_file("later", "öl 5 P1=4\nÖL 5 P1=4\npump 5")
+    for arguments in ["describe later", "confirm 1 öl ÖL", "rename öl ÖL"] {
+      expect_lost_events(arguments)
+    }
   })
 }
 
