@@ -4,7 +4,7 @@ import error
 import io
 import system
 import command/description { BadLine }
-import command/names { Truck, VisibleWord, Word }
+import command/input { Truck, VisibleWord, Word }
 import command/report
 import engine/audit { Replay }
 import engine/engine { Engine }
@@ -77,10 +77,10 @@ fn describe(folder: Path, file: cli.File) -> Text {
     fail BadInput { message: "{file.text()} describes no parts" }
   }
 
-  var shop = store.open_or_create(folder)
-  had = shop.state.engine.tables.parts.size
-  shop.record(:described(spelling.of_lines(shop.state.engine, parts)))
-  has = shop.state.engine.tables.parts.size
+  var open_store = store.open_or_create(folder)
+  had = open_store.state.engine.tables.parts.size
+  open_store.record(:described(spelling.of_lines(open_store.state.engine, parts)))
+  has = open_store.state.engine.tables.parts.size
   "added {(has - had).with_noun("part", "parts")}, for a total of {has}\n"
 }
 
@@ -104,45 +104,46 @@ fn open_case(folder: Path, truck: Str, words: [VisibleWord]) -> Text {
     }
   }
 
-  codes = Set.of(words.map(word => names.code(word)).sorted())
-  var shop = store.open(folder)
-  shop.record(:opened(shop.state.engine.diagnose(truck, codes)))
-  (number, visit) = shop.state.engine.find_open(truck, codes) else panic("the case was just opened")
-  var text = report.diagnosis(number, visit, shop.state.engine.names)
-  if not shop.state.engine.is_up_to_date(visit) { text.add(report.out_of_date(number)) }
-  text + report.unknown_codes(shop.state.engine.tables, codes)
+  codes = Set.of(words.map(word => input.code(word)).sorted())
+  var open_store = store.open(folder)
+  open_store.record(:opened(open_store.state.engine.diagnose(truck, codes)))
+  (number, visit) =
+    open_store.state.engine.find_open(truck, codes) else panic("the case was just opened")
+  var text = report.diagnosis(number, visit, open_store.state.engine.names)
+  if not open_store.state.engine.is_up_to_date(visit) { text.add(report.out_of_date(number)) }
+  text + report.unknown_codes(open_store.state.engine.tables, codes)
 }
 
 fn confirm(folder: Path, number: Int, name: Str) -> Text {
-  var shop = store.open(folder)
-  part = spelling.find(shop.state.engine, name)
-  shop.record(:confirmed(number, part))
-  "case {number} is confirmed as {shop.state.engine.names.current(part)}\n"
+  var open_store = store.open(folder)
+  part = spelling.find(open_store.state.engine, name)
+  open_store.record(:confirmed(number, part))
+  "case {number} is confirmed as {open_store.state.engine.names.current(part)}\n"
 }
 
 fn confirm_pair(folder: Path, number: Int, one: Str, other: Str) -> Text {
   if is_one_name(folder, one, other) { fail BadInput { message: "{one} is named twice" } }
 
-  var shop = store.open(folder)
-  pair = shop.state.engine.pair_of(
-    spelling.find(shop.state.engine, one),
-    spelling.find(shop.state.engine, other),
+  var open_store = store.open(folder)
+  pair = open_store.state.engine.pair_of(
+    spelling.find(open_store.state.engine, one),
+    spelling.find(open_store.state.engine, other),
   )
-  shop.record(:confirmed_pair(number, pair))
-  "case {number} is confirmed as {report.both(shop.state.engine.names.current_pair(pair))}\n"
+  open_store.record(:confirmed_pair(number, pair))
+  "case {number} is confirmed as {report.both(open_store.state.engine.names.current_pair(pair))}\n"
 }
 
 fn withdraw(folder: Path, number: Int) -> Text {
-  var shop = store.open(folder)
-  shop.record(:withdrawn(number))
+  var open_store = store.open(folder)
+  open_store.record(:withdrawn(number))
   "case {number} is withdrawn\n"
 }
 
 fn retire(folder: Path, name: Str) -> Text {
-  var shop = store.open(folder)
-  part = spelling.find(shop.state.engine, name)
-  shop.record(:retired(part))
-  "{shop.state.engine.names.current(part)} is retired\n"
+  var open_store = store.open(folder)
+  part = spelling.find(open_store.state.engine, name)
+  open_store.record(:retired(part))
+  "{open_store.state.engine.names.current(part)} is retired\n"
 }
 
 fn rename(folder: Path, from: Str, to: Str) -> Text {
@@ -150,9 +151,9 @@ fn rename(folder: Path, from: Str, to: Str) -> Text {
     fail BadInput { message: "the new name is the same as the old, {from}" }
   }
 
-  var shop = store.open(folder)
-  spelled = spelling.of_rename(shop.state.engine, from, to)
-  shop.record(:renamed(spelled))
+  var open_store = store.open(folder)
+  spelled = spelling.of_rename(open_store.state.engine, from, to)
+  open_store.record(:renamed(spelled))
   "{spelled.from} is now {spelled.to}\n"
 }
 
@@ -205,12 +206,12 @@ fn run(folder: Path, command: Command) -> Text {
   match command {
     :describe(file) => describe(folder, file)
     :open(codes, arrival) => open_case(folder, arrival.truck, codes)
-    :confirm(number, part, none) => confirm(folder, number, names.part(part))
+    :confirm(number, part, none) => confirm(folder, number, input.part_name(part))
     :confirm(number, part, some(other)) =>
-      confirm_pair(folder, number, names.part(part), names.part(other))
+      confirm_pair(folder, number, input.part_name(part), input.part_name(other))
     :withdraw(number) => withdraw(folder, number)
-    :retire(part) => retire(folder, names.part(part))
-    :rename(from, to) => rename(folder, names.part(from), names.part(to))
+    :retire(part) => retire(folder, input.part_name(part))
+    :rename(from, to) => rename(folder, input.part_name(from), input.part_name(to))
     :cases => report.open_cases(store.read(folder).engine)
     :tables => report.counts(store.read(folder).engine)
     :history => history(folder)

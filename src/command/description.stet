@@ -9,7 +9,7 @@ import unicode
 import engine/engine { Engine }
 import engine/spelling
 import network/tables { Count, Link, Part }
-import ./names { VisibleWord, Word }
+import ./input { VisibleWord, Word }
 
 // This leaves room to count repairs while every count is still exact as a float.
 const max_starting_count = 1_000_000_000_000_000
@@ -61,7 +61,7 @@ fn add_line(edit parts: Map<Text, Part>, edit spellings: Map<Text, Text>, shop: 
   if words.find_where(word => word.starts_with("#")) is some(comment) { words.truncate(comment) }
   if words.is_empty() { return }
 
-  name = names.part(parse_name(words[0]))
+  name = input.part_name(parse_name(words[0]))
   if parts.has(name) { fail Problem.repeated_part }
   first = spellings.get_or_insert(unicode.name_key(name), name)
   if first != name and not spelling.are_two_parts(shop, first, name) { fail Problem.respelled_part }
@@ -81,7 +81,7 @@ fn add_line(edit parts: Map<Text, Part>, edit spellings: Map<Text, Text>, shop: 
 
 fn parse_link(word: Str, failures: Count) -> (Text, Link) {
   (before, after) = word.cut('=')
-  code = names.code(parse_name(before))
+  code = input.code(parse_name(before))
   if after is none and not looks_like_code(word) { fail Problem.stray_word(word) }
   digits = after else "?"
   if digits == "?" { return (code, Link { is_listed: true, lit: 0, unlit: 0 }) }

@@ -4,7 +4,7 @@ pub module
 import unicode
 import engine/audit { Mismatch }
 import engine/engine { Case, Engine, Event, Refusal, Visit }
-import engine/naming { Names }
+import engine/renames { Names }
 import network/pairs
 import network/ranking { Factor }
 import network/tables { Link, Pair, Tables }

@@ -6,7 +6,7 @@ import bytes { Bytes }
 import network/pairs { Pairs }
 import network/ranking { Cause }
 import network/tables { Pair, Part, Tables }
-import ./naming { Names, Rename }
+import ./renames { Names, Rename }
 
 // A truck's arrival, with the ranking that the technician was given.
 pub data Visit {

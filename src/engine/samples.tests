@@ -1,7 +1,7 @@
 // A small shop, for the tests of the engine and of what's built on it.
 import network/tables { Count, Link, Part }
 import ./engine { Engine, Event }
-import ./naming { Rename }
+import ./renames { Rename }
 
 pub fn part(failures: Count, codes: [Str]) -> Part {
   Part {

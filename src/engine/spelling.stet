@@ -1,12 +1,15 @@
 // Names that differ only in case, or in how an accent is encoded, are one name. The engine compares
 // names byte for byte, since an older shop may have two such parts, and has to replay as it ran. So
 // what people type is turned into the shop's own spelling here, before it goes into an event.
+//
+// A name's folded form is what `unicode.name_key` returns, and is the same for all its spellings.
+// It has nothing to do with a part's key.
 pub module
 
 import unicode
 import network/tables { Part }
 import ./engine { Engine, Event, Refusal }
-import ./naming { Rename }
+import ./renames { Rename }
 
 pub fn is_alike(one: Str, other: Str) -> Bool { unicode.name_key(one) == unicode.name_key(other) }
 
@@ -16,13 +19,13 @@ pub spec fn keeps_names_apart(shop: Engine, event: Event) -> Bool {
   match event {
     :described(parts) => every name, _ in parts {
       shop.has_part(name) or every other: Text {
-        if (shop.has_part(other) or parts.has(other)) and has_same_key(other, name) {
+        if (shop.has_part(other) or parts.has(other)) and is_alike_spec(other, name) {
           other == name
         }
       }
     }
     :renamed(rename) => every other: Text {
-      if shop.has_part(other) and has_same_key(other, rename.to) {
+      if shop.has_part(other) and is_alike_spec(other, rename.to) {
         shop.names.key(other) == shop.names.key(rename.from)
       }
     }
@@ -31,7 +34,7 @@ pub spec fn keeps_names_apart(shop: Engine, event: Event) -> Bool {
 }
 
 // This doesn't call `is_alike`, so that a slip there can't weaken the rule too.
-spec fn has_same_key(one: Str, other: Str) -> Bool {
+spec fn is_alike_spec(one: Str, other: Str) -> Bool {
   unicode.name_key(one) == unicode.name_key(other)
 }
 
@@ -54,8 +57,8 @@ pub fn find(shop: Engine, name: Str) -> Text fails Refusal {
     return if is_alike(current, name) { current } else { name }
   }
 
-  key = unicode.name_key(name)
-  alike = all_names(shop).filter(had => unicode.name_key(had) == key)
+  folded = unicode.name_key(name)
+  alike = all_names(shop).filter(had => unicode.name_key(had) == folded)
   present = alike.filter(had => shop.names.current(had) == had)
   choices = if present.is_empty() { alike } else { present }
   first = choices.first() else return name
@@ -92,15 +95,15 @@ pub fn of_lines(shop: Engine, parts: Map<Text, Part>) -> Map<Text, Part> {
   lines
 }
 
-// Returns one of the shop's spellings for each of its names, by `name_key`.
+// Returns one of the shop's spellings for each of its names, by folded form.
 fn first_spellings(shop: Engine) -> Map<Text, Text> {
   claim covers(result, shop)
 
   names = all_names(shop)
   var spellings = Map<Text, Text>()
   for at, name in names {
-    invariant every key, first in spellings {
-      unicode.name_key(first) == key and shop.has_part(first)
+    invariant every folded, first in spellings {
+      unicode.name_key(first) == folded and shop.has_part(first)
     }
 
     invariant every done in names[..at] { spellings.has(unicode.name_key(done)) }
@@ -111,9 +114,10 @@ fn first_spellings(shop: Engine) -> Map<Text, Text> {
   spellings
 }
 
-// Says that each spelling is under its own key, and that each of the shop's names leads to a part.
+// Says that each spelling is under its folded form, and that each of the shop's names leads to a
+// part.
 spec fn covers(spellings: Map<Text, Text>, shop: Engine) -> Bool {
-  (every key, first in spellings { unicode.name_key(first) == key }) and every name: Text {
+  (every folded, first in spellings { unicode.name_key(first) == folded }) and every name: Text {
     if shop.has_part(name) {
       spellings.get(unicode.name_key(name)) is some(first) and shop.has_part(first)
     }

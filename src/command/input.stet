@@ -1,5 +1,5 @@
-// How parts, codes and trucks are spelled. Case is folded on the way in, so that p0401 and P0401
-// aren't learned as two codes.
+// What people may type for a part, a code or a truck. ASCII case is evened out on the way in, so
+// that p0401 and P0401 aren't learned as two codes.
 pub module
 
 import unicode
@@ -23,7 +23,7 @@ fn is_word(text: Str) -> Bool {
 }
 
 // This is how a new name is kept and printed. engine/spelling decides which names are the same.
-pub fn part(word: Word) -> Text { word.lower_ascii() }
+pub fn part_name(word: Word) -> Text { word.lower_ascii() }
 
 pub fn code(word: VisibleWord) -> Text { word.upper_ascii() }
 

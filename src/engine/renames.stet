@@ -1,5 +1,6 @@
-// What the parts are called. The tables and cases know a part by its key, which is the name that it
-// was first described under, so a rename changes nothing in them.
+// Remembers the renames, and so what each part is called now. The tables and cases know a part by
+// its key, which is the name that it was first described under, so a rename changes nothing in
+// them.
 pub module
 
 import bytes { Bytes }
