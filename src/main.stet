@@ -7,10 +7,11 @@ import command/description { BadLine }
 import command/input { Truck, VisibleWord, Word }
 import command/report
 import engine/audit { Replay }
-import engine/engine { Engine }
+import engine/engine
 import engine/spelling
 import network/tables { Part }
 import storage/store
+import ./name_check { NameCheck }
 
 // Ranks the likely causes of a truck's fault codes, and learns from confirmed repairs.
 data Options {
@@ -50,26 +51,13 @@ const exit_audit_failed: u8 = 5
 
 data BadInput { message: Text }
 
-// Only an older shop can tell two spellings of a name apart, so it's read just when both turn up.
-fn shop_if_any(folder: Path) -> Engine {
-  store.read(folder).engine catch store.NoShop(_) { Engine.new() }
-}
-
-fn is_one_name(folder: Path, one: Str, other: Str) -> Bool {
-  one == other
-    or (spelling.is_alike(one, other)
-      and not spelling.are_two_parts(shop_if_any(folder), one, other))
-}
-
-fn parse_description(folder: Path, text: Str) -> Map<Text, Part> {
-  description.parse(text) catch BadLine { problem: :respelled_part, .. } {
-    description.parse(text, shop_if_any(folder))
-  }
-}
-
-fn describe(folder: Path, file: cli.File) -> Text {
+fn read_description(folder: Path, file: cli.File) -> Map<Text, Part> {
   text = io.read_text(file.path()) catch e { fail BadInput { message: "{e}" } }
-  parts = parse_description(folder, text) catch BadLine(line) {
+  var check = NameCheck(folder)
+  parts = description.parse(
+    text,
+    (one, other) => check.is_one_name(one, other),
+  ) catch BadLine(line) {
     fail BadInput { message: "{file.text()}:{line.number}: {line.problem.message()}" }
   }
 
@@ -77,6 +65,11 @@ fn describe(folder: Path, file: cli.File) -> Text {
     fail BadInput { message: "{file.text()} describes no parts" }
   }
 
+  parts
+}
+
+fn describe(folder: Path, file: cli.File) -> Text {
+  parts = read_description(folder, file)
   var open_store = store.open_or_create(folder)
   had = open_store.state.engine.tables.parts.size
   open_store.record(:described(spelling.of_lines(open_store.state.engine, parts)))
@@ -122,7 +115,7 @@ fn confirm(folder: Path, number: Int, name: Str) -> Text {
 }
 
 fn confirm_pair(folder: Path, number: Int, one: Str, other: Str) -> Text {
-  if is_one_name(folder, one, other) { fail BadInput { message: "{one} is named twice" } }
+  if NameCheck(folder).is_one_name(one, other) { fail BadInput { message: "{one} is named twice" } }
 
   var open_store = store.open(folder)
   pair = open_store.state.engine.pair_of(
@@ -147,7 +140,7 @@ fn retire(folder: Path, name: Str) -> Text {
 }
 
 fn rename(folder: Path, from: Str, to: Str) -> Text {
-  if is_one_name(folder, from, to) {
+  if NameCheck(folder).is_one_name(from, to) {
     fail BadInput { message: "the new name is the same as the old, {from}" }
   }
 

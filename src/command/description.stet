@@ -6,8 +6,6 @@
 pub module
 
 import unicode
-import engine/engine { Engine }
-import engine/spelling
 import network/tables { Count, Link, Part }
 import ./input { VisibleWord, Word }
 
@@ -42,12 +40,15 @@ pub fn Problem.message(self) -> Text {
 
 pub data BadLine { number: Int, problem: Problem }
 
-// Two lines may spell one name in two ways only if `shop` already has a part under each.
-pub fn parse(text: Str, shop: Engine = Engine.new()) -> Map<Text, Part> fails BadLine {
+// If two lines spell a name in two ways, `is_one_name` is asked about them, and the later line is
+// bad unless it says no.
+pub fn parse<E>(text: Str, is_one_name: fn(Str, Str) -> Bool fails E) -> Map<Text, Part>
+    fails BadLine | E {
   var parts = Map<Text, Part>(), spellings = Map<Text, Text>()
   for at, line in text.replace("\r\n", "\n").replace("\r", "\n").lines() {
     // Files that have been joined may each begin with a byte order mark.
-    add_line(edit parts, edit spellings, shop, line.trim_prefix("\u{feff}")) catch problem {
+    unmarked = line.trim_prefix("\u{feff}")
+    add_line(edit parts, edit spellings, unmarked, is_one_name) catch Problem(problem) {
       fail BadLine { number: at + 1, problem }
     }
   }
@@ -55,8 +56,13 @@ pub fn parse(text: Str, shop: Engine = Engine.new()) -> Map<Text, Part> fails Ba
   parts
 }
 
-// `spellings` has the first spelling of each name so far, by its `name_key`.
-fn add_line(edit parts: Map<Text, Part>, edit spellings: Map<Text, Text>, shop: Engine, line: Str) {
+// `spellings` has the first spelling of each name so far, by its folded form.
+fn add_line<E>(
+  edit parts: Map<Text, Part>,
+  edit spellings: Map<Text, Text>,
+  line: Str,
+  is_one_name: fn(Str, Str) -> Bool fails E,
+) {
   var words = line.words().list()
   if words.find_where(word => word.starts_with("#")) is some(comment) { words.truncate(comment) }
   if words.is_empty() { return }
@@ -64,7 +70,7 @@ fn add_line(edit parts: Map<Text, Part>, edit spellings: Map<Text, Text>, shop: 
   name = input.part_name(parse_name(words[0]))
   if parts.has(name) { fail Problem.repeated_part }
   first = spellings.get_or_insert(unicode.name_key(name), name)
-  if first != name and not spelling.are_two_parts(shop, first, name) { fail Problem.respelled_part }
+  if first != name and is_one_name(first, name) { fail Problem.respelled_part }
 
   failures = parse_count(words.get(1) else "", max_starting_count) else fail Problem.bad_failures
 

@@ -1,7 +1,10 @@
 import unicode
 
+// Parses as for a new shop, in which any two spellings of a name are one name.
+fn parse_new(text: Str) -> Map<Text, Part> { parse(text, (_, _) => true) }
+
 test "reads parts, with or without a count for each code" {
-  parts = parse("\u{feff}# Our parts\r\n\r\nEGR-valve\t18 p0401=14 P0404 # sticks\r\nhorn 0 B1")
+  parts = parse_new("\u{feff}# Our parts\r\n\r\nEGR-valve\t18 p0401=14 P0404 # sticks\r\nhorn 0 B1")
 
   expect parts.keys() == ["egr-valve", "horn"]
   expect parts["egr-valve"].failures == 18
@@ -12,11 +15,12 @@ test "reads parts, with or without a count for each code" {
 }
 
 test "a lone carriage return ends a line" {
-  expect parse("pump 3 A=1\rvalve 5 B=2 # sticks\rhorn 7 C1\r").keys() == ["pump", "valve", "horn"]
+  expect parse_new("pump 3 A=1\rvalve 5 B=2 # sticks\rhorn 7 C1\r").keys()
+    == ["pump", "valve", "horn"]
 }
 
 test "a # inside a code isn't taken for a comment" {
-  expect parse("valve 18 SPN#3251=14 P0401=9") fails BadLine { number: 1, problem: :bad_name }
+  expect parse_new("valve 18 SPN#3251=14 P0401=9") fails BadLine { number: 1, problem: :bad_name }
 }
 
 test "says which line is wrong, and why" {
@@ -41,25 +45,31 @@ test "says which line is wrong, and why" {
     ("HORN 3 A1", Problem.repeated_part),
   )
 
-  expect (parse("horn 1 B1\n{line}") catch e {
+  expect (parse_new("horn 1 B1\n{line}") catch e {
     expect e == BadLine { number: 2, problem }
     Map()
   }).is_empty()
 }
 
+test "two spellings of a name are two parts only if the caller says so" {
+  text = "öl 1 B1\npump 3 A1\nÖL 2 B1"
+  expect parse_new(text) fails BadLine { number: 3, problem: :respelled_part }
+  expect parse(text, (one, other) => one != "öl" or other != "Öl").keys() == ["öl", "pump", "Öl"]
+}
+
 test "any line is read or refused, without a panic" (words: List<Text>, failures: u64) {
-  _ = parse("pump {failures} {words.join(" ")}") catch _ { return }
+  _ = parse_new("pump {failures} {words.join(" ")}") catch _ { return }
 }
 
 test "a description that's accepted means what it looks like, whatever is hidden in it" {
   seen = "horn 1 B1\npump 3 AC=2 D1"
-  meant = parse(seen)
+  meant = parse_new(seen)
   for point in 0..0x110000 {
     hidden = Char.of(u32(point)) else continue
     if not unicode.is_default_ignorable(hidden) { continue }
 
     for at in 0..=seen.size {
-      found = parse("{seen[..at]}{hidden}{seen[at..]}") catch _ { continue }
+      found = parse_new("{seen[..at]}{hidden}{seen[at..]}") catch _ { continue }
       expect found == meant
     }
   }
@@ -87,7 +97,7 @@ test "each line gives just its own part, however it's laid out" (lines: List<Lin
     text.add(line.end.chars)
   }
 
-  expect parse(text) == meant
+  expect parse_new(text) == meant
 }
 
 test "no character inside a word makes the rest of its line vanish" {
@@ -96,7 +106,7 @@ test "no character inside a word makes the rest of its line vanish" {
   for at in 1..line.size - "LAST1".size {
     if line[at - 1] == ' ' { continue }
 
-    found = parse("{line[..at]}{stray}{line[at..]}") catch _ { continue }
+    found = parse_new("{line[..at]}{stray}{line[at..]}") catch _ { continue }
     expect found.any((_, part) => part.links.has("LAST1"))
   }
 }
@@ -121,12 +131,14 @@ test "a word is a code only if it looks like one, or has an =" (symbols: Symbols
     symbols.any(symbol => symbol.is_ascii_letter) and symbols.any(symbol => symbol.is_ascii_digit)
 
   if looks_like_code {
-    expect parse("{line}{after}") == parse("{line}=?{after}")
+    expect parse_new("{line}{after}") == parse_new("{line}=?{after}")
   } else {
-    expect parse("{line}{after}") fails BadLine { number: 2, .. }
+    expect parse_new("{line}{after}") fails BadLine { number: 2, .. }
   }
 
   code = word.upper_ascii()
-  expect parse("{line}=?{after}")["pump"].links[code] == Link { is_listed: true, lit: 0, unlit: 0 }
-  expect parse("{line}=1{after}")["pump"].links[code] == Link { is_listed: true, lit: 1, unlit: 2 }
+  expect parse_new("{line}=?{after}")["pump"].links[code]
+    == Link { is_listed: true, lit: 0, unlit: 0 }
+  expect parse_new("{line}=1{after}")["pump"].links[code]
+    == Link { is_listed: true, lit: 1, unlit: 2 }
 }
