@@ -4,7 +4,7 @@ import error
 import io
 import system
 import command/description { BadLine }
-import command/input { Truck, VisibleWord, Word }
+import command/input { BadInput, Truck, VisibleWord, Word }
 import command/report
 import engine/audit { Replay }
 import engine/engine
@@ -49,22 +49,14 @@ const exit_storage_failed: u8 = 3
 const exit_output_lost: u8 = 4
 const exit_audit_failed: u8 = 5
 
-data BadInput { message: Text }
-
 fn read_description(folder: Path, file: cli.File) -> Map<Text, Part> {
-  text = io.read_text(file.path()) catch e { fail BadInput { message: "{e}" } }
+  text = io.read_text(file.path()) catch e { fail BadInput.unreadable("{e}") }
   var check = NameCheck(folder)
-  parts = description.parse(
-    text,
-    (one, other) => check.is_one_name(one, other),
-  ) catch BadLine(line) {
-    fail BadInput { message: "{file.text()}:{line.number}: {line.problem.message()}" }
+  parts = description.parse(text, (a, b) => check.is_one_name(a, b)) catch BadLine(line) {
+    fail BadInput.bad_line(file.text(), line)
   }
 
-  if parts.is_empty() {
-    fail BadInput { message: "{file.text()} describes no parts" }
-  }
-
+  if parts.is_empty() { fail BadInput.no_parts(file.text()) }
   parts
 }
 
@@ -74,7 +66,7 @@ fn describe(folder: Path, file: cli.File) -> Text {
   had = open_store.state.engine.tables.parts.size
   open_store.record(:described(spelling.of_lines(open_store.state.engine, parts)))
   has = open_store.state.engine.tables.parts.size
-  "added {(has - had).with_noun("part", "parts")}, for a total of {has}\n"
+  report.described(has - had, has)
 }
 
 fn open_case(folder: Path, truck: Str, words: [VisibleWord]) -> Text {
@@ -111,11 +103,11 @@ fn confirm(folder: Path, number: Int, name: Str) -> Text {
   var open_store = store.open(folder)
   part = spelling.find(open_store.state.engine, name)
   open_store.record(:confirmed(number, part))
-  "case {number} is confirmed as {open_store.state.engine.names.current(part)}\n"
+  report.confirmed(number, open_store.state.engine.names.current(part))
 }
 
 fn confirm_pair(folder: Path, number: Int, one: Str, other: Str) -> Text {
-  if NameCheck(folder).is_one_name(one, other) { fail BadInput { message: "{one} is named twice" } }
+  if NameCheck(folder).is_one_name(one, other) { fail BadInput.named_twice(one) }
 
   var open_store = store.open(folder)
   pair = open_store.state.engine.pair_of(
@@ -123,31 +115,29 @@ fn confirm_pair(folder: Path, number: Int, one: Str, other: Str) -> Text {
     spelling.find(open_store.state.engine, other),
   )
   open_store.record(:confirmed_pair(number, pair))
-  "case {number} is confirmed as {report.both(open_store.state.engine.names.current_pair(pair))}\n"
+  report.confirmed_pair(number, open_store.state.engine.names.current_pair(pair))
 }
 
 fn withdraw(folder: Path, number: Int) -> Text {
   var open_store = store.open(folder)
   open_store.record(:withdrawn(number))
-  "case {number} is withdrawn\n"
+  report.withdrawn(number)
 }
 
 fn retire(folder: Path, name: Str) -> Text {
   var open_store = store.open(folder)
   part = spelling.find(open_store.state.engine, name)
   open_store.record(:retired(part))
-  "{open_store.state.engine.names.current(part)} is retired\n"
+  report.retired(open_store.state.engine.names.current(part))
 }
 
 fn rename(folder: Path, from: Str, to: Str) -> Text {
-  if NameCheck(folder).is_one_name(from, to) {
-    fail BadInput { message: "the new name is the same as the old, {from}" }
-  }
+  if NameCheck(folder).is_one_name(from, to) { fail BadInput.same_name(from) }
 
   var open_store = store.open(folder)
   spelled = spelling.of_rename(open_store.state.engine, from, to)
   open_store.record(:renamed(spelled))
-  "{spelled.from} is now {spelled.to}\n"
+  report.renamed(spelled)
 }
 
 fn history(folder: Path) -> Text {
@@ -224,18 +214,15 @@ fn main() -> u8 {
   output = run(folder, options.command) catch failure {
     return match failure {
       engine.Refusal(reason) => complain(exit_refused, report.refusal(reason))
-      store.NoShop(_) =>
-        complain(exit_refused, "there's no shop here yet. Run describe first, or check --data")
+      store.NoShop(_) => complain(exit_refused, report.no_shop())
       audit.Mismatch(found) => complain(exit_audit_failed, report.mismatch(found))
-      BadInput(bad) => complain(exit_bad_input, bad.message)
+      BadInput(bad) => complain(exit_bad_input, report.bad_input(bad))
       io.Error(e) => complain(exit_storage_failed, "{e}")
       error.Error(e) => complain(exit_storage_failed, e.operator_message())
     }
   }
 
-  io.write_stdout(output) catch e {
-    return complain(exit_output_lost, "done, but the report was lost: {e}")
-  }
+  io.write_stdout(output) catch e { return complain(exit_output_lost, report.lost_report("{e}")) }
 
   0
 }

@@ -23,21 +23,6 @@ pub type Problem =
   | repeated_part
   | respelled_part
 
-pub fn Problem.message(self) -> Text {
-  match self {
-    :bad_name => "a part or a code has to be one word, with no comma, = or #"
-    :invisible => "a part or a code has an invisible character, so type it again"
-    :bad_failures => "expected the part's failure count, a whole number from 0 to 10^15"
-    :bad_lit_count => "a code's count has to be a whole number from 0 to the part's failure count"
-    :stray_word(word) =>
-      "{word} needs both a letter and a digit to be a code. If it is one, write {word}=?"
-    :no_codes => "a part needs at least one code"
-    :repeated_code => "a code is listed twice"
-    :repeated_part => "this part is on an earlier line too"
-    :respelled_part => "this part is on an earlier line too, in another spelling"
-  }
-}
-
 pub data BadLine { number: Int, problem: Problem }
 
 // If two lines spell a name in two ways, `is_one_name` is asked about them, and the later line is

@@ -3,6 +3,7 @@
 pub module
 
 import unicode
+import ./description { BadLine }
 
 pub type Word = Text where is_word(it), "has to be one word, with no comma, = or #"
 
@@ -11,6 +12,14 @@ pub type Word = Text where is_word(it), "has to be one word, with no comma, = or
 pub type VisibleWord = Word where is_visible(it), "has an invisible character, so type it again"
 
 pub type Truck = Text where not it.is_blank() and is_printable(it), "has to be a printable name"
+
+// What can be wrong with a command's input, once the command line itself has been accepted.
+pub type BadInput =
+  | unreadable(reason: Text)
+  | bad_line(file: Text, line: BadLine)
+  | no_parts(file: Text)
+  | named_twice(Text)
+  | same_name(Text)
 
 fn is_printable(text: Str) -> Bool { text.chars.all(c => not c.is_unsafe_to_print()) }
 

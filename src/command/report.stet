@@ -1,32 +1,32 @@
-// Words everything that the command prints.
+// Words each command's answer, and why it's refused. Only two things are worded elsewhere: std/cli
+// explains a bad command line, and a failure of the storage brings its own message.
 pub module
 
 import unicode
 import engine/audit { Mismatch }
 import engine/engine { Case, Engine, Event, Refusal, Visit }
-import engine/renames { Names }
+import engine/renames { Names, Rename }
 import network/pairs
 import network/ranking { Factor }
 import network/tables { Link, Pair, Tables }
+import ./description { Problem }
+import ./input { BadInput }
 
-pub fn both(pair: Pair) -> Text { "{pair.first} and {pair.second}" }
+fn both(pair: Pair) -> Text { "{pair.first} and {pair.second}" }
 
-pub fn refusal(reason: Refusal) -> Text {
-  match reason {
-    :described_differently(part) =>
-      "{part} is already described differently, and only repairs can change its counts"
-    :unknown_part(part) => "no part is named {part}"
-    :retired_part(part) => "{part} is retired, so no repair can be counted for it"
-    :former_name(name, current) => "{name} has been renamed, and is now {current}"
-    :name_taken(name) => "another part has or once had the name {name}"
-    :ambiguous_name(name) => "{name} could be more than one part, so copy its name from tables"
-    :unknown_case(number) => "there's no case {number}"
-    :already_confirmed(number, part) => "case {number} is already confirmed as {part}"
-    :already_confirmed_pair(number, first, second) =>
-      "case {number} is already confirmed as {first} and {second}"
-    :already_withdrawn(number) => "case {number} is already withdrawn"
-  }
+pub fn described(added: Int, total: Int) -> Text {
+  "added {added.with_noun("part", "parts")}, for a total of {total}\n"
 }
+
+pub fn confirmed(number: Int, part: Str) -> Text { "case {number} is confirmed as {part}\n" }
+
+pub fn confirmed_pair(number: Int, pair: Pair) -> Text { confirmed(number, both(pair)) }
+
+pub fn withdrawn(number: Int) -> Text { "case {number} is withdrawn\n" }
+
+pub fn retired(part: Str) -> Text { "{part} is retired\n" }
+
+pub fn renamed(rename: Rename) -> Text { "{rename.from} is now {rename.to}\n" }
 
 pub fn counts(shop: Engine) -> Text {
   var rows: List<List<Text>> = [["part", "failures", "code", "lit", "unlit"]]
@@ -179,11 +179,12 @@ fn pair_factor_row(factor: pairs.Factor, pair: Pair) -> List<Text> {
 }
 
 pub fn passed_audit(cases: [Case]) -> Text {
-  confirmed = cases.count(case => case is :confirmed(_) | :confirmed_pair(_))
-  withdrawn = cases.count(case => case is :withdrawn)
+  repairs = cases.count(case => case is :confirmed(_) | :confirmed_pair(_))
+  withdrawals = cases.count(case => case is :withdrawn)
+  still_open = cases.size - repairs - withdrawals
   """
     every ranking and every count was reproduced bit for bit
-    cases: {confirmed} confirmed, {withdrawn} withdrawn, {cases.size - confirmed - withdrawn} open
+    cases: {repairs} confirmed, {withdrawals} withdrawn, {still_open} open
 
     """
 }
@@ -197,6 +198,54 @@ pub fn accepted_loss(left: Engine) -> Text {
   "the shop goes on with {parts}, and its next case is number {left.cases.size + 1}\n"
 }
 
+// The rest are complaints, for standard error. They have no line end.
+
+pub fn no_shop() -> Text {
+  "there's no shop here yet. Run describe first, or check --data"
+}
+
+pub fn refusal(reason: Refusal) -> Text {
+  match reason {
+    :described_differently(part) =>
+      "{part} is already described differently, and only repairs can change its counts"
+    :unknown_part(part) => "no part is named {part}"
+    :retired_part(part) => "{part} is retired, so no repair can be counted for it"
+    :former_name(name, current) => "{name} has been renamed, and is now {current}"
+    :name_taken(name) => "another part has or once had the name {name}"
+    :ambiguous_name(name) => "{name} could be more than one part, so copy its name from tables"
+    :unknown_case(number) => "there's no case {number}"
+    :already_confirmed(number, part) => "case {number} is already confirmed as {part}"
+    :already_confirmed_pair(number, first, second) =>
+      "case {number} is already confirmed as {first} and {second}"
+    :already_withdrawn(number) => "case {number} is already withdrawn"
+  }
+}
+
+pub fn bad_input(bad: BadInput) -> Text {
+  match bad {
+    :unreadable(reason) => reason
+    :bad_line(file, line) => "{file}:{line.number}: {line_problem(line.problem)}"
+    :no_parts(file) => "{file} describes no parts"
+    :named_twice(name) => "{name} is named twice"
+    :same_name(name) => "the new name is the same as the old, {name}"
+  }
+}
+
+fn line_problem(problem: Problem) -> Text {
+  match problem {
+    :bad_name => "a part or a code has to be one word, with no comma, = or #"
+    :invisible => "a part or a code has an invisible character, so type it again"
+    :bad_failures => "expected the part's failure count, a whole number from 0 to 10^15"
+    :bad_lit_count => "a code's count has to be a whole number from 0 to the part's failure count"
+    :stray_word(word) =>
+      "{word} needs both a letter and a digit to be a code. If it is one, write {word}=?"
+    :no_codes => "a part needs at least one code"
+    :repeated_code => "a code is listed twice"
+    :repeated_part => "this part is on an earlier line too"
+    :respelled_part => "this part is on an earlier line too, in another spelling"
+  }
+}
+
 pub fn mismatch(found: Mismatch) -> Text {
   match found {
     :ranking(number) => "the replay doesn't give the ranking that was recorded for case {number}"
@@ -205,3 +254,5 @@ pub fn mismatch(found: Mismatch) -> Text {
     :state => "the replay doesn't give the tables and cases that are in use"
   }
 }
+
+pub fn lost_report(reason: Str) -> Text { "done, but the report was lost: {reason}" }
