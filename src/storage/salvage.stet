@@ -17,15 +17,15 @@ fn Remains.add(edit self, record: [u8]) -> Bool {
 fn Remains.restore_archived(edit self, folder: Path, line: log_lines.Line) -> Bool {
   name = archive.find(folder, @state.archives.size + 1, @state.recent) else return false
   record = bytes.encode(Record.archived(name))
-  not line.may_follow_more_than(record) and @add(record)
+  line.room_for_lost <= record.size and @add(record)
 }
 
 fn remains_of(folder: Path, number: Int) -> Remains {
   contents = io.read(log_file(folder, number)) catch io.Error { reason: :missing, .. } { [] }
   var remains = Remains { ends_intact: log_lines.ends_intact(contents) }
   for line in log_lines.intact_lines(contents) {
-    if line.may_follow_more_than([]) and not remains.restore_archived(folder, line) { break }
-    if not line.record.is_empty() and not remains.add(line.record) { break }
+    if line.may_follow_lost_record() and not remains.restore_archived(folder, line) { break }
+    if line.record is some(record) and not remains.add(record) { break }
   }
 
   remains
