@@ -20,123 +20,15 @@ import ./archive
 import ./log_lines
 import ./mark
 
-part salvage, proofs/store
+part state, recording, salvage, proofs/store
 
 const log_name = "log"
 
 // Every command reads the whole log, so it's checkpointed and archived after about this much.
 const batch_bytes = 256 << 10
 
-pub data Entry { at: Moment, event: Event }
-
-pub Entry is Bytes
-
-// What the log holds.
-type Record =
-  | entry(Entry)
-  | archived(name: Text)  // The recent entries are now in this archive.
-  | checkpoint(State)
-
-Record is Bytes { is_saved = true }
-
 // The failure for a folder in which no parts have been described.
 pub data NoShop {}
-
-// All that replaying the log gives.
-pub type State {
-  pub readonly engine: Engine = Engine.new(),
-  archives: List<Text> = [],  // The history is these files' entries, and then the recent ones.
-  recent: List<Entry> = [],
-}
-
-State is Bytes
-
-// Whatever is logged or checkpointed reads back the same, to the last bit of every probability.
-claim every record: Record {
-  bytes.is_copy(bytes.try_decode<Record>(bytes.encode(record)), record)
-}
-
-fn State.apply(edit self, take record: Record) {
-  // An entry changes the engine only by its event, and joins the end of the history.
-  claim if succeeds and old record is :entry(entry) {
-    identical((old @engine).after(entry.event), some(@engine))
-      and identical(@recent, old @recent + [entry])
-      and @archives == old @archives
-  }
-
-  claim if old record is :archived(name) {
-    succeeds
-      and identical(@engine, old @engine)
-      and @recent.is_empty()
-      and @archives == old @archives + [name]
-  }
-
-  // Replaying a checkpoint gives the state that it holds, whatever came before it.
-  claim if old record is :checkpoint(state) { succeeds and identical(self, state) }
-
-  match take record {
-    :entry(entry) => {
-      @engine.apply(entry.event)
-      @recent.push(entry)
-    }
-    :archived(name) => {
-      @archives.push(name)
-      @recent.clear()
-    }
-    :checkpoint(state) => self = state
-  }
-}
-
-// Returns the state that the record leads to, or none if it can't follow this one. It's for claims.
-fn State.after(self, record: Record) -> State? {
-  var next = copy self
-  next.apply(record) catch _ { return none }
-  next
-}
-
-spec fn replayed(start: State, records: [Record]) -> State? {
-  last = records.last() else return start
-  (try replayed(start, records[..records.size - 1])).after(last)
-}
-
-spec fn events_in(records: [Record]) -> [Event] {
-  records.flat_map(record => if record is :entry(entry) { [entry.event] } else { [] })
-}
-
-// Returns false if the record can't be read, or couldn't have followed the ones before it.
-fn State.replay(edit self, saved: [u8]) -> Bool {
-  claim every record: Record {
-    if bytes.spells(saved, record) {
-      identical((old self).after(record), if result { some(self) } else { none })
-    }
-  }
-
-  decoded = bytes.try_decode<Record>(saved) else return false
-  prove every record: Record {
-    if bytes.spells(saved, record) { identical(decoded, record) }
-  } by {
-    record_copy_is_identical(decoded, record)
-  }
-
-  @apply(decoded) catch engine.Refusal(_) { return false }
-  true
-}
-
-fn State.checkpoint(self) -> List<u8> {
-  claim bytes.spells(result, Record.checkpoint(self))
-
-  bytes.encode(Record.checkpoint(self))
-}
-
-// Calls `visit` with every entry that was ever recorded, the oldest first. It needs no lock, since
-// archives never change.
-pub fn State.each_entry<E>(self, folder: Path, visit: fn(Entry) fails E) {
-  for name in @archives {
-    for entry in archive.load(folder, name) { visit(entry) }
-  }
-
-  for entry in @recent { visit(entry) }
-}
 
 // Reads the store, and records nothing. The lock keeps out a change that's only half recorded.
 pub fn read(folder: Path) -> State {
@@ -309,105 +201,4 @@ pub fn accept_loss(folder: Path) -> State {
   _ = open_log(folder, saved => state.replay(saved))
   mark.save(folder, mark.at_end_of(state.archives, state.recent))
   state
-}
-
-// Once this has succeeded, the event may be reported as recorded.
-pub fn Store.record(edit self, event: Event) {
-  proved require @state.engine.gave_ranking(event)
-
-  // A replay can't ask this, since an older shop's history may break it.
-  proved require spelling.keeps_names_apart(@state.engine, event)
-
-  // An audit checks no pairs for a case that looks like an earlier version's.
-  proved require if event is :opened(visit) { visit.two_parts is not :not_considered }
-
-  // Nothing is logged but by that one call, whose claims say what it logs.
-  claim Store.log_once.calls.size == 1
-  claim before Store.log_once(shop, logged) {
-    identical(shop.state, old @state) and identical(logged, event)
-  }
-
-  claim if succeeds { @state.engine.shows_done(event) }
-
-  // The mark is never ahead of what the log has accepted, and no event is reported without one.
-  claim before mark.save(_, saved) {
-    last Store.log_once(after, _) returned _
-      and identical(saved, mark.at_end_of(after.state.archives, after.state.recent))
-  }
-
-  claim if succeeds { mark.save returned _ }
-
-  @log_once(event)
-
-  // This comes last, so that no crash leaves the mark ahead of the log. A repeat needs it too,
-  // since the first run may have stopped just here.
-  mark.save(@folder, mark.at_end_of(@state.archives, @state.recent))
-}
-
-// Makes the event durable, and then applies it. An event that's refused isn't logged, and nor is
-// one that only repeats what's been done.
-fn Store.log_once(edit self, event: Event) {
-  proved require @state.engine.gave_ranking(event)
-
-  claim if succeeds { @state.engine.shows_done(event) }
-  claim if succeeds {
-    wal.BlockingLog.append.calls.size == @logged.size - old @logged.size
-  }
-
-  // Just this event is logged, once. If it's a repeat, or the call fails, none is.
-  spec is_new = not (old @state).engine.shows_done(event)
-  claim identical(
-    events_in(@logged),
-    events_in(old @logged) + if succeeds and is_new { [event] } else { [] },
-  )
-
-  claim if fails or not is_new { identical(@state.engine, (old @state).engine) }
-  claim (fails engine.Refusal) == (is_new and (old @state).engine.refusal(event) is not none)
-
-  // The recent entries are let go only once just those have been saved, under the name that's
-  // logged.
-  claim before Store.write(_, record) {
-    match record {
-      :archived(name) => last archive.save(_, _, entries) returned saved
-        and saved == name
-        and identical(entries, (old @state).recent)
-        and Store.write never called
-      :entry(_) => true
-      :checkpoint(_) => false
-    }
-  }
-
-  if @state.engine.is_repeat(event) { return }
-  if @state.engine.refusal(event) is some(reason) { fail reason }
-
-  // This comes first, so that if it fails, the event hasn't been recorded.
-  if bytes.encode(@state.recent).size >= @max_recent_bytes {
-    @write(:archived(archive.save(@folder, @state.archives.size + 1, @state.recent)))
-  }
-
-  @write(:entry(Entry { at: Clock.now(), event }))
-  @checkpoint_if_due()
-}
-
-fn Store.checkpoint_if_due(edit self) {
-  claim before State.checkpoint(state) { identical(state, old @state) }
-
-  @log.checkpoint_if_due(put => put(@state.checkpoint()))
-}
-
-fn Store.write(edit self, take record: Record) {
-  // A record that can't be applied would stop the shop from ever opening again.
-  proved require if record is :entry(entry) { @state.engine.refusal(entry.event) is none }
-  proved require if record is :entry(entry) { @state.engine.gave_ranking(entry.event) }
-  proved require record is not :checkpoint(_)
-
-  // `logged` is what the log really accepted.
-  claim wal.BlockingLog.append.calls.size == 1
-  claim before wal.BlockingLog.append(_, saved) { bytes.spells(saved, old record) }
-  claim succeeds == (wal.BlockingLog.append returned _)
-  claim identical(@logged, old @logged + if succeeds { [old record] } else { [] })
-
-  @log.append(bytes.encode(record))
-  @logged = proof_only(@logged + [record])
-  @state.apply(record)
 }
