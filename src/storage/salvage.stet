@@ -1,5 +1,17 @@
-// Gets back the events that come before the damage in a log.
+// Accepts a loss, and gets back the events that come before the damage in a log.
 part of store
+
+// Takes what's left of the log as the shop's whole history, and returns it.
+pub fn accept_loss(folder: Path) -> State {
+  require_shop(folder)
+  _lock = io.lock("{folder}/")
+  _ = read_creating_missing_file(folder) catch error.Error(_) { salvage(folder) }
+
+  var state = State {}
+  _ = open_log(folder, saved => state.replay(saved))
+  mark.save(folder, mark.at_end_of(state.archives, state.recent))
+  state
+}
 
 // The start of a log, and the state that it leads to.
 data Remains { records: List<List<u8>> = [], state: State = State {}, ends_intact: Bool }

@@ -6,6 +6,8 @@
 //
 // Before an event is reported as recorded, a mark is saved beside the log. A log that doesn't reach
 // its mark has lost events, and isn't used.
+//
+// This file opens the store. Each of the module's other jobs is in a part of its own.
 pub module
 
 import bytes { Bytes }
@@ -20,7 +22,7 @@ import ./archive
 import ./log_lines
 import ./mark
 
-part state, recording, salvage, proofs/store
+part state, reading, recording, salvage, proofs/store
 
 const log_name = "log"
 
@@ -29,103 +31,6 @@ const batch_bytes = 256 << 10
 
 // The failure for a folder in which no parts have been described.
 pub data NoShop {}
-
-// Reads the store, and records nothing. The lock keeps out a change that's only half recorded.
-pub fn read(folder: Path) -> State {
-  require_shop(folder)
-  lock = io.lock("{folder}/", shared: true)
-  (state, _) = read_whole_log(folder) catch error.Error { cause: :missing, .. } {
-    // One of the log's two files is missing. It takes a write to tell whether that's a loss, or a
-    // crash as the log was being created.
-    _ = take lock
-    return open(folder).state
-  }
-
-  if state.engine.tables.parts.is_empty() { fail NoShop {} }
-  sync_log(folder)
-  state
-}
-
-// Replays the log without changing it, and fails if it lacks an event that was reported. It also
-// returns the number of records.
-fn read_whole_log(folder: Path) -> (State, Int) {
-  // If the shop has a mark, the history that's returned is one that was found to reach it.
-  claim if succeeds {
-    any mark.load(_) returned found {
-      if found is some(reported) {
-        any mark.Mark.is_in(sought, _, archives, recent) returned is_found {
-          is_found
-            and identical(sought, reported)
-            and archives == result.0.archives
-            and identical(recent, result.0.recent)
-        }
-      }
-    }
-  }
-
-  var state = State {}, records = 0
-  if has_log(folder) {
-    wal.read(folder, log_name, saved => {
-      records += 1
-      state.replay(saved)
-    }) catch error.Error { cause: :damaged, .. } {
-      fail lost_events("it's damaged")
-    }
-  }
-
-  if mark.load(folder) is some(reported) {
-    if not reported.is_in(folder, state.archives, state.recent) {
-      fail lost_events("it lacks some that were reported as recorded")
-    }
-  } else if state.engine.tables.parts.is_empty() and archive.has_any(folder) {
-    fail lost_events("it's missing or empty, but this shop has a history")
-  }
-
-  (state, records)
-}
-
-// The same, even if one of the log's files is missing. The caller has to hold the folder's lock.
-fn read_before_opening(folder: Path) -> (State, Int) {
-  read_whole_log(folder) catch error.Error { cause: :missing, .. } {
-    // The missing file may be the one that isn't in use. An empty one lets the other be read.
-    stand_in = log_file(folder, if io.exists(log_file(folder, 0)) { 1 } else { 0 })
-    io.save_new_private(stand_in, [])
-    read_whole_log(folder) catch e {
-      io.remove(stand_in)
-      fail e
-    }
-  }
-}
-
-fn lost_events(reason: error.Sentence) -> error.Error {
-  error.failed(
-    "the log has lost events: {reason}. Restore a backup, or see accept-loss in README.md",
-    :damaged,
-    :app,
-  )
-}
-
-// A command that was killed may have left a record that can be read, but that a power cut would
-// undo. Opening the log sees to that, and only reading it doesn't.
-fn sync_log(folder: Path) {
-  for number in 0..2 {
-    io.sync(log_file(folder, number)) catch e {
-      // An auditor's copy may be on a disk that can't be written or synced, such as a DVD.
-      if e.reason is not :read_only | :unsupported | :invalid { fail e }
-    }
-  }
-}
-
-fn log_file(folder: Path, number: Int) -> Path { "{folder}/{log_name}.{number}" }
-
-fn has_log(folder: Path) -> Bool {
-  io.exists(log_file(folder, 0)) or io.exists(log_file(folder, 1))
-}
-
-// A mistyped folder mustn't quietly become a new, empty shop.
-fn require_shop(folder: Path) {
-  if not (has_log(folder) or mark.exists(folder) or archive.has_any(folder)) { fail NoShop {} }
-}
 
 // A store that's open for changes. Other runs wait until it's dropped.
 pub type Store {
@@ -167,7 +72,7 @@ pub fn open_or_create(folder: Path, batch_size: Int = batch_bytes) -> Store {
   lock = io.lock("{folder}/")
 
   // Opening a log mends it, which would change one that has to be refused. So it's read first.
-  (state, records) = read_before_opening(folder)
+  (state, records) = read_creating_missing_file(folder)
   var reopened = 0
   var log = open_log(folder, _ => {
     reopened += 1
@@ -191,14 +96,13 @@ fn open_log(folder: Path, replay: fn([u8]) -> Bool) -> wal.BlockingLog {
   log
 }
 
-// Takes what's left of the log as the shop's whole history, and returns it.
-pub fn accept_loss(folder: Path) -> State {
-  require_shop(folder)
-  _lock = io.lock("{folder}/")
-  _ = read_before_opening(folder) catch error.Error(_) { salvage(folder) }
-
-  var state = State {}
-  _ = open_log(folder, saved => state.replay(saved))
-  mark.save(folder, mark.at_end_of(state.archives, state.recent))
-  state
+// A mistyped folder mustn't quietly become a new, empty shop.
+fn require_shop(folder: Path) {
+  if not (has_log(folder) or mark.exists(folder) or archive.has_any(folder)) { fail NoShop {} }
 }
+
+fn has_log(folder: Path) -> Bool {
+  io.exists(log_file(folder, 0)) or io.exists(log_file(folder, 1))
+}
+
+fn log_file(folder: Path, number: Int) -> Path { "{folder}/{log_name}.{number}" }
