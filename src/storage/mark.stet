@@ -4,7 +4,7 @@ import bytes { Bytes }
 import error
 import io
 import ./archive
-import ./store { Entry }
+import ./store { Entry, State }
 
 // This doesn't begin with "log", so that someone who copies log.* back doesn't bring it along.
 const file_name = "last-reported"
@@ -15,7 +15,9 @@ internal data Mark { archives: Size, last_archive: Text?, entries: Size, last_en
 
 Mark is Bytes { is_saved = true }
 
-internal fn at_end_of(archives: [Text], recent: [Entry]) -> Mark {
+internal fn at_end_of(state: State) -> Mark { of_history(state.archives, state.recent) }
+
+fn of_history(archives: [Text], recent: [Entry]) -> Mark {
   Mark {
     archives: archives.size,
     last_archive: archives.last(),
@@ -24,13 +26,13 @@ internal fn at_end_of(archives: [Text], recent: [Entry]) -> Mark {
   }
 }
 
-// Returns true if this history reaches the mark. It goes further if a command was killed, or
-// failed, after its event was logged, and then the marked entries may be in an archive.
-internal fn Mark.is_in(self, folder: Path, archives: [Text], recent: [Entry]) -> Bool {
-  name =
-    archives.get(@archives) else return self == at_end_of(archives, recent.first_items(@entries))
+// Returns true if this state's history reaches the mark. It goes further if a command was killed,
+// or failed, after its event was logged, and then the marked entries may be in an archive.
+internal fn Mark.is_in(self, folder: Path, state: State) -> Bool {
+  name = state.archives.get(@archives)
+    else return self == of_history(state.archives, state.recent.first_items(@entries))
   entries = archive.load(folder, name) catch io.Error { reason: :missing, .. } { return false }
-  self == at_end_of(archives[..@archives], entries.first_items(@entries))
+  self == of_history(state.archives[..@archives], entries.first_items(@entries))
 }
 
 internal fn exists(folder: Path) -> Bool { io.exists("{folder}/{file_name}") }

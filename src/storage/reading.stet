@@ -24,11 +24,8 @@ fn read_whole_log(folder: Path) -> (State, Int) {
   claim if succeeds {
     any mark.load(_) returned found {
       if found is some(reported) {
-        any mark.Mark.is_in(sought, _, archives, recent) returned is_found {
-          is_found
-            and identical(sought, reported)
-            and archives == result.0.archives
-            and identical(recent, result.0.recent)
+        any mark.Mark.is_in(sought, _, searched) returned is_found {
+          is_found and identical(sought, reported) and identical(searched, result.0)
         }
       }
     }
@@ -45,7 +42,7 @@ fn read_whole_log(folder: Path) -> (State, Int) {
   }
 
   if mark.load(folder) is some(reported) {
-    if not reported.is_in(folder, state.archives, state.recent) {
+    if not reported.is_in(folder, state) {
       fail lost_events("it lacks some that were reported as recorded")
     }
   } else if state.engine.tables.parts.is_empty() and archive.has_any(folder) {

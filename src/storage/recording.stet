@@ -21,8 +21,7 @@ pub fn Store.record(edit self, event: Event) {
 
   // The mark is never ahead of what the log has accepted, and no event is reported without one.
   claim before mark.save(_, saved) {
-    last Store.log_once(after, _) returned _
-      and identical(saved, mark.at_end_of(after.state.archives, after.state.recent))
+    last Store.log_once(after, _) returned _ and identical(saved, mark.at_end_of(after.state))
   }
 
   claim if succeeds { mark.save returned _ }
@@ -31,7 +30,7 @@ pub fn Store.record(edit self, event: Event) {
 
   // This comes last, so that no crash leaves the mark ahead of the log. A repeat needs it too,
   // since the first run may have stopped just here.
-  mark.save(@folder, mark.at_end_of(@state.archives, @state.recent))
+  mark.save(@folder, mark.at_end_of(@state))
 }
 
 // Makes the event durable, and then applies it. An event that's refused isn't logged, and nor is

@@ -9,7 +9,7 @@ pub fn accept_loss(folder: Path) -> State {
 
   var state = State {}
   _ = open_log(folder, saved => state.replay(saved))
-  mark.save(folder, mark.at_end_of(state.archives, state.recent))
+  mark.save(folder, mark.at_end_of(state))
   state
 }
 
@@ -81,7 +81,7 @@ fn salvage(folder: Path) {
 
   // Wherever this stops, the shop has just these records or is still refused. A new log is all in
   // its first file, so the second can't be replaced until they're safe.
-  mark.save(folder, mark.at_end_of(remains.state.archives, remains.state.recent))
+  mark.save(folder, mark.at_end_of(remains.state))
   for number in 0..2 {
     io.copy_file(log_file(draft, number), log_file(folder, number))
   }

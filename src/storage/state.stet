@@ -16,8 +16,10 @@ Record is Bytes { is_saved = true }
 // All that replaying the log gives.
 pub type State {
   pub readonly engine: Engine = Engine.new(),
-  archives: List<Text> = [],  // The history is these files' entries, and then the recent ones.
-  recent: List<Entry> = [],
+
+  // The history is these files' entries, and then the recent ones.
+  internal readonly archives: List<Text> = [],
+  internal readonly recent: List<Entry> = [],
 }
 
 State is Bytes
