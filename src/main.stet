@@ -84,7 +84,7 @@ fn open_case(folder: Path, truck: Str, words: [VisibleWord]) -> Text {
   claim if succeeds {
     any store.Store.record(after, _) returned _ {
       any report.diagnosis(_, shown, _) returned _ {
-        (report.out_of_date called) == not after.state.engine.shows_the_same(shown)
+        (report.out_of_date called) == not after.state.engine.is_up_to_date_spec(shown)
       }
     }
   }

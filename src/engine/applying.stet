@@ -3,7 +3,7 @@ part of engine
 
 pub fn Engine.apply(edit self, event: Event) fails Refusal {
   claim if fails { identical(self, old self) }
-  claim if succeeds { @shows_done(event) }
+  claim if succeeds { @is_repeat_spec(event) }
   claim if succeeds {
     is_learned(event, old self, self)
       and is_tracked(event, old @names, old @cases, @cases)

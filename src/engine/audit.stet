@@ -14,7 +14,7 @@ pub fn Replay.new() -> Replay { Replay {} }
 
 // Applies the history's next event. If it opens a case, the ranking is first worked out again.
 pub fn Replay.step(edit self, event: Event) fails Mismatch {
-  claim succeeds == ((old @engine).gave_ranking(event) and (old @engine).refusal(event) is none)
+  claim succeeds == ((old @engine).would_give_spec(event) and (old @engine).refusal(event) is none)
   claim if succeeds { identical((old @engine).after(event), some(@engine)) }
 
   if event is :opened(visit) and not @engine.would_give(visit) {
@@ -36,7 +36,7 @@ pub fn Replay.step_unchecked(edit self, event: Event) fails Mismatch {
 pub spec fn audited(start: Engine, events: [Event]) -> Engine? {
   last = events.last() else return start
   before = try audited(start, events[..events.size - 1])
-  if before.gave_ranking(last) { before.after(last) } else { none }
+  if before.would_give_spec(last) { before.after(last) } else { none }
 }
 
 // Checks the engine that's in use, once the whole history has been replayed.

@@ -4,7 +4,7 @@ part of engine
 // Ranks these codes by the tables as they are now.
 pub fn Engine.diagnose(self, truck: Str, codes: Set<Text>) -> Visit {
   claim result.truck == truck and identical(result.codes, codes)
-  claim @gave_ranking(:opened(result)) and result.two_parts is not :not_considered
+  claim @would_give_spec(:opened(result)) and result.two_parts is not :not_considered
 
   Visit { truck, codes, ranking: ranking.rank(@tables, codes), two_parts: @two_parts(codes) }
 }
@@ -18,7 +18,7 @@ fn Engine.two_parts(self, codes: Set<Text>) -> TwoParts {
 // Returns true if the tables as they are now give just this visit's ranking, and its pairs if it
 // considered any.
 pub fn Engine.would_give(self, visit: Visit) -> Bool {
-  claim result == @gave_ranking(:opened(visit))
+  claim result == @would_give_spec(:opened(visit))
 
   has_same_bits(visit.ranking, ranking.rank(@tables, visit.codes))
     and (visit.two_parts is :not_considered
@@ -28,7 +28,7 @@ pub fn Engine.would_give(self, visit: Visit) -> Bool {
 // Returns true if a truck that arrived now would be shown just what this one was. That's stricter
 // than `would_give` only for a case that an earlier version opened.
 pub fn Engine.is_up_to_date(self, visit: Visit) -> Bool {
-  claim result == @shows_the_same(visit)
+  claim result == @is_up_to_date_spec(visit)
 
   @would_give(visit)
     and (visit.two_parts is not :not_considered or @two_parts(visit.codes) is :unlikely)

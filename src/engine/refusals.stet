@@ -5,7 +5,7 @@ part of engine
 // know whether a command got through, as after a crash, safely run it again, even if one of its
 // parts has been renamed since.
 pub fn Engine.is_repeat(self, event: Event) -> Bool {
-  claim result == @shows_done(event)
+  claim result == @is_repeat_spec(event)
 
   // Nobody is told that a part was added while it's missing from the tables, or that a case has
   // ended while it's open.

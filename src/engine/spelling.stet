@@ -15,7 +15,7 @@ pub fn is_alike(one: Str, other: Str) -> Bool { unicode.name_key(one) == unicode
 
 // Says that the event gives no part a name that another has or had, however it's spelled.
 pub spec fn keeps_names_apart(shop: Engine, event: Event) -> Bool {
-  if shop.shows_done(event) or shop.refusal(event) is not none { return true }
+  if shop.is_repeat_spec(event) or shop.refusal(event) is not none { return true }
   match event {
     :described(parts) => every name, _ in parts {
       shop.has_part(name) or every other: Text {

@@ -3,7 +3,7 @@ part of store
 
 // Once this has succeeded, the event may be reported as recorded.
 pub fn Store.record(edit self, event: Event) {
-  proved require @state.engine.gave_ranking(event)
+  proved require @state.engine.would_give_spec(event)
 
   // A replay can't ask this, since an older shop's history may break it.
   proved require spelling.keeps_names_apart(@state.engine, event)
@@ -17,7 +17,7 @@ pub fn Store.record(edit self, event: Event) {
     identical(shop.state, old @state) and identical(logged, event)
   }
 
-  claim if succeeds { @state.engine.shows_done(event) }
+  claim if succeeds { @state.engine.is_repeat_spec(event) }
 
   // The mark is never ahead of what the log has accepted, and no event is reported without one.
   claim before mark.save(_, saved) {
@@ -36,15 +36,15 @@ pub fn Store.record(edit self, event: Event) {
 // Makes the event durable, and then applies it. An event that's refused isn't logged, and nor is
 // one that only repeats what's been done.
 fn Store.log_once(edit self, event: Event) {
-  proved require @state.engine.gave_ranking(event)
+  proved require @state.engine.would_give_spec(event)
 
-  claim if succeeds { @state.engine.shows_done(event) }
+  claim if succeeds { @state.engine.is_repeat_spec(event) }
   claim if succeeds {
     wal.BlockingLog.append.calls.size == @logged.size - old @logged.size
   }
 
   // Just this event is logged, once. If it's a repeat, or the call fails, none is.
-  spec is_new = not (old @state).engine.shows_done(event)
+  spec is_new = not (old @state).engine.is_repeat_spec(event)
   claim identical(
     events_in(@logged),
     events_in(old @logged) + if succeeds and is_new { [event] } else { [] },
@@ -87,7 +87,7 @@ fn Store.checkpoint_if_due(edit self) {
 fn Store.write(edit self, take record: Record) {
   // A record that can't be applied would stop the shop from ever opening again.
   proved require if record is :entry(entry) { @state.engine.refusal(entry.event) is none }
-  proved require if record is :entry(entry) { @state.engine.gave_ranking(entry.event) }
+  proved require if record is :entry(entry) { @state.engine.would_give_spec(entry.event) }
   proved require record is not :checkpoint(_)
 
   // `logged` is what the log really accepted.

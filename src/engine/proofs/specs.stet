@@ -1,9 +1,12 @@
 // The terms that the engine's claims are stated in. None of this runs.
+//
+// A name that ends in _spec says what the function without that ending has to return. The two may
+// look alike, but never merge them, or one slip would change both.
 part of engine
 
 // Says that if the event opens a case, its ranking is the one that the tables give, to the last
 // bit, and so are its pairs unless an earlier version opened it.
-pub spec fn Engine.gave_ranking(self, event: Event) -> Bool {
+pub spec fn Engine.would_give_spec(self, event: Event) -> Bool {
   if event is :opened(visit) {
     identical(@ranking_for(visit.codes), some(visit.ranking))
       and (visit.two_parts is :not_considered
@@ -15,7 +18,7 @@ pub spec fn Engine.gave_ranking(self, event: Event) -> Bool {
 
 // Says that the tables give the visit's ranking and the pairs that it lists, to the last bit, and
 // no pairs if it lists none.
-pub spec fn Engine.shows_the_same(self, visit: Visit) -> Bool {
+pub spec fn Engine.is_up_to_date_spec(self, visit: Visit) -> Bool {
   shown: TwoParts = if visit.two_parts is :likely(_) { visit.two_parts } else { :unlikely }
   identical(@ranking_for(visit.codes), some(visit.ranking))
     and identical(@two_parts_for(visit.codes), some(shown))
@@ -25,8 +28,8 @@ pub spec fn Engine.shows_the_same(self, visit: Visit) -> Bool {
 fn Engine.ranking_for(self, codes: Set<Text>) -> List<Cause>? { ranking.rank(@tables, codes) }
 fn Engine.two_parts_for(self, codes: Set<Text>) -> TwoParts? { @two_parts(codes) }
 
-// Says that all that the event asks for is in the engine.
-pub spec fn Engine.shows_done(self, event: Event) -> Bool {
+// Says that all that the event asks for is in the engine, as it is once the event has been applied.
+pub spec fn Engine.is_repeat_spec(self, event: Event) -> Bool {
   match event {
     :described(parts) => every name, part in parts {
       @descriptions.get(@names.key(name)) is some(first) and first == part
