@@ -21,10 +21,10 @@ fn print_audit() {
 fn run(word: Str) {
   if word == "audit" { return print_audit() }
 
-  var shop = store.open_or_create("shop", batch_size: 1)
-  shop.record(match word {
+  var open_store = store.open_or_create("shop", batch_size: 1)
+  open_store.record(match word {
     "describe" => description()
-    "open" => arrival(shop.state.engine, ["A", "B"])
+    "open" => arrival(open_store.state.engine, ["A", "B"])
     else => :confirmed(word.to_int() else panic("expected a case's number"), "turbo")
   })
 }

@@ -5,9 +5,10 @@ import io
 import system { FakeDisk }
 import tasks
 import engine/audit { Replay }
-import engine/engine { Event }
-import engine/samples { description, part }
-import ./store { Entry, State }
+import engine/engine { Engine, Event }
+import engine/samples { part }
+import ./helpers { entries, record_alone, record_description }
+import ./store { Entry }
 
 with Fs, Disk, FileInfo, FileControl = FakeDisk.new()
 
@@ -19,12 +20,6 @@ type Step =
 
 type Steps = List<Step> where it.size <= 10
 type Damage = flip(bit: u8) | set_line_end | set_zero | set_digit | cut
-
-fn entries(state: State) -> List<Entry> {
-  var found = List<Entry>()
-  state.each_entry("shop", entry => found.push(entry))
-  found
-}
 
 fn log_in_use() -> Text {
   if Fs.files["shop/log.0"].size > Fs.files["shop/log.1"].size {
@@ -57,25 +52,18 @@ fn remove_last_note() {
   }
 }
 
-fn take_step(step: Step, batch_size: Int) {
-  _ = tasks.sleep(1s)
-  if step is :interrupt { return remove_last_note() }
-
-  var shop = store.open_or_create("shop", batch_size)
-  cases = shop.state.engine.cases.size
-  event: Event = match step {
-    :arrive(size) =>
-      :opened(shop.state.engine.diagnose("T{cases}{"k".repeat(Int(size))}", Set.of(["A"])))
+fn event_for(step: Step, shop: Engine) -> Event {
+  cases = shop.cases.size
+  match step {
+    :arrive(size) => :opened(shop.diagnose("T{cases}{"k".repeat(Int(size))}", Set.of(["A"])))
     :withdraw if cases > 0 => :withdrawn(cases)
 
     // The log has to escape a byte of each of these counts.
     else => :described(Map.of_pairs([
-      ("horn-{shop.state.engine.tables.parts.size}", part(10, ["A"])),
+      ("horn-{shop.tables.parts.size}", part(10, ["A"])),
       ("lamp", part(251, ["B"])),
     ]))
   }
-
-  shop.record(event)
 }
 
 // A shop as it was before the damage.
@@ -101,10 +89,15 @@ fn snapshot() -> Undamaged {
 }
 
 fn shop_after(steps: [Step], batch_size: Int) -> Undamaged {
-  var shop = store.open_or_create("shop", batch_size)
-  shop.record(description())
-  _ = take shop
-  for step in steps { take_step(step, batch_size) }
+  record_description(batch_size)
+  for step in steps {
+    if step is :interrupt {
+      remove_last_note()
+    } else {
+      _ = record_alone(batch_size, shop => event_for(step, shop))
+    }
+  }
+
   snapshot()
 }
 

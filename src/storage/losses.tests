@@ -4,9 +4,9 @@ import error
 import file_details
 import io
 import system { FakeDisk }
-import tasks
 import engine/engine { Event }
 import engine/samples { description }
+import ./helpers { events, record_alone, record_description, snapshot_at_each_change }
 import ./store { State }
 
 with Fs, Disk, FileInfo, FileControl = FakeDisk.new()
@@ -32,12 +32,6 @@ fn log_files() -> List<List<u8>?> {
 
 fn set_file(file: LogFile, contents: List<u8>?) {
   if contents is some(kept) { io.save(path_of(file), kept) } else { io.remove(path_of(file)) }
-}
-
-fn events(state: State, folder: Path) -> List<Event> {
-  var found = List<Event>()
-  state.each_entry(folder, entry => found.push(entry.event))
-  found
 }
 
 // Finds what's left in the log by opening a copy that has only the log and the archives, as an
@@ -93,17 +87,7 @@ fn expect_refusal(way: Way) {
 
 // Each truck is new, so no two events are alike.
 fn record_arrival(truck: Int, batch_size: Int) -> Event {
-  _ = tasks.sleep(1s)
-  var shop = store.open_or_create("shop", batch_size)
-  event: Event = :opened(shop.state.engine.diagnose("truck {truck}.", Set.of(["A"])))
-  shop.record(event)
-  event
-}
-
-fn record_description(batch_size: Int) {
-  _ = tasks.sleep(1s)
-  var shop = store.open_or_create("shop", batch_size)
-  shop.record(description())
+  record_alone(batch_size, shop => :opened(shop.diagnose("truck {truck}.", Set.of(["A"]))))
 }
 
 fn check_losses(steps: [Step], batch_size: Int, way: Way) {
@@ -123,7 +107,7 @@ fn check_losses(steps: [Step], batch_size: Int, way: Way) {
       :remove(file) => io.remove(path_of(file))
       :accept => {
         reported = undamaged_events(reported, written)
-        expect events(store.accept_loss("shop"), "shop") == reported
+        expect events(store.accept_loss("shop")) == reported
         if reported.is_empty() {
           record_description(batch_size)
           reported.push(description())
@@ -135,7 +119,7 @@ fn check_losses(steps: [Step], batch_size: Int, way: Way) {
     }
 
     is_whole = surviving_events() == reported
-    if is_whole { expect events(look(way), "shop") == reported } else { expect_refusal(way) }
+    if is_whole { expect events(look(way)) == reported } else { expect_refusal(way) }
     if is_whole { written.extend(log_lines()) }
   }
 }
@@ -192,12 +176,7 @@ test "an event is protected once it's reported, even by a repeat of a command th
   record_description(batch_size)
   copies = log_files()
 
-  most_changes = 60
-  began = Disk.changes_tried
-  Disk.snapshot_at = each(0..=most_changes)
-  _ = record_arrival(1, batch_size)
-  expect Disk.changes_tried - began <= most_changes
-
+  snapshot_at_each_change(() => { _ = record_arrival(1, batch_size) })
   with Fs, Disk, FileInfo, FileControl = Disk.at_snapshot() {
     _ = record_arrival(1, batch_size)
     Disk.restart(0)
@@ -223,7 +202,7 @@ test "accepting keeps the archives, and the files of a log that can't be read" {
   expect io.list_names("shop/history") == archives
 
   record_description(2)
-  expect events(store.read("shop"), "shop") == [description()]
+  expect events(store.read("shop")) == [description()]
 }
 
 test "a damaged mark isn't taken for a missing one" {
@@ -232,7 +211,7 @@ test "a damaged mark isn't taken for a missing one" {
   expect_refusal(each(Way.all))
 
   _ = store.accept_loss("shop")
-  expect events(store.read("shop"), "shop") == [description()]
+  expect events(store.read("shop")) == [description()]
 }
 
 test "a mark that this account may not write can still be replaced" {

@@ -2,14 +2,9 @@ import file_details
 import system { FakeDisk }
 import engine/audit { Replay }
 import engine/samples { arrival, description, part, renaming }
+import ./helpers { events, record_alone, record_description, snapshot_at_each_change }
 
 with Fs, Disk, FileInfo, FileControl = FakeDisk.new()
-
-fn events(state: State) -> List<Event> {
-  var found = List<Event>()
-  state.each_entry("shop", entry => found.push(entry.event))
-  found
-}
 
 test "what's recorded is there after a power cut" {
   var store = open_or_create("shop")
@@ -49,14 +44,9 @@ test "wherever a command is killed, what the next one sees survives a power cut"
     :confirmed(1, "turbo"),
   ]
   killed_in = each(0..history.size)
-  for event in history[..killed_in] { record_alone(event, batch_size) }
+  for event in history[..killed_in] { _ = record_alone(batch_size, _ => event) }
 
-  most_changes = 60
-  began = Disk.changes_tried
-  Disk.snapshot_at = each(0..=most_changes)
-  record_alone(history[killed_in], batch_size)
-  expect Disk.changes_tried - began <= most_changes
-
+  snapshot_at_each_change(() => { _ = record_alone(batch_size, _ => history[killed_in]) })
   with Fs, Disk, FileInfo, FileControl = Disk.at_snapshot() {
     seen = (if each(true, false) { read("shop") } else { open("shop").state }) catch NoShop(_) {
       expect killed_in == 0
@@ -69,13 +59,8 @@ test "wherever a command is killed, what the next one sees survives a power cut"
   }
 }
 
-fn record_alone(event: Event, batch_size: Int) {
-  var store = open_or_create("shop", batch_size)
-  store.record(event)
-}
-
 test "a shop can be read without the right to write it, or on a disk that can't sync" {
-  record_alone(description(), batch_bytes)
+  record_description(batch_bytes)
   file_details.chmod("shop/log.0", 0x100)
   file_details.chmod("shop/log.1", 0x100)
   file_details.chmod("shop", 0x140)

@@ -104,10 +104,10 @@ test "the history shows each description as the rows that it added to the tables
 // Stands for someone who records a ranking that the tables didn't give. The real program is proved
 // never to do that.
 fn forge_a_case(_program: Str) -> u8 {
-  var shop = store.open("data") catch _ { return 1 }
-  var visit = shop.state.engine.diagnose("T9", Set.of(["A"]))
+  var open_store = store.open("data") catch _ { return 1 }
+  var visit = open_store.state.engine.diagnose("T9", Set.of(["A"]))
   visit.ranking.reverse()
-  shop.record(:opened(visit)) catch _ { return 1 }
+  open_store.record(:opened(visit)) catch _ { return 1 }
   0
 }
 
