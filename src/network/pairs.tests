@@ -1,27 +1,14 @@
-import ./tables { Count }
-
-// A part that was seen to raise each of its codes this often.
-fn part(failures: Count, lit: Count, codes: [Text]) -> Part {
-  link = Link { is_listed: true, lit, unlit: failures - lit }
-  Part { failures, links: Map.of(codes, code => (code, link)) }
-}
-
-// The parts are named by their positions.
-fn tables_of(parts: [Part]) -> Tables {
-  var built = Tables.new()
-  for at, part in parts { built.add_parts(Map.of_pairs([("{at}", part)])) }
-  built
-}
+import ./samples { even_part, numbered_tables }
 
 fn listed(parts: [Part], codes: List<Text>) -> List<Text> {
-  found = rank(tables_of(parts), Set.of(codes)) else return []
+  found = rank(numbered_tables(parts), Set.of(codes)) else return []
   found.likeliest.map(each => "{each.pair.first}+{each.pair.second}")
 }
 
 fn numbered(prefix: Str, count: Size) -> List<Text> { List.filled_by(count, at => "{prefix}{at}") }
 
 test "it takes two candidates to make a pair" {
-  parts = [part(9, 9, ["A"]), part(9, 9, ["B"])]
+  parts = [even_part(9, 9, ["A"]), even_part(9, 9, ["B"])]
   expect listed(parts, ["A", "B"]) == ["0+1"]
   expect listed(parts, ["A", "Z"]) == []
   expect listed(parts, ["Z"]) == []
@@ -30,31 +17,31 @@ test "it takes two candidates to make a pair" {
 // In exact fractions, each of these shops gives just 10%. Its third part isn't a candidate.
 test "pairs that add up to just 10% are listed, and no less" {
   (first, second, others) = each(
-    (part(9, 0, ["A"]), part(9, 0, ["B"]), 69),
-    (part(9, 1, ["A"]), part(9, 1, ["B"]), 150),
-    (part(4, 0, ["A"]), part(9, 2, ["B"]), 104),
-    (part(7, 3, ["A"]), part(7, 3, ["B"]), 307),
-    (part(1, 0, ["A"]), part(16, 12, ["B"]), 96),
+    (even_part(9, 0, ["A"]), even_part(9, 0, ["B"]), 69),
+    (even_part(9, 1, ["A"]), even_part(9, 1, ["B"]), 150),
+    (even_part(4, 0, ["A"]), even_part(9, 2, ["B"]), 104),
+    (even_part(7, 3, ["A"]), even_part(7, 3, ["B"]), 307),
+    (even_part(1, 0, ["A"]), even_part(16, 12, ["B"]), 96),
   )
-  expect listed([first, second, part(others, 0, ["C"])], ["A", "B"]) == ["0+1"]
-  expect listed([first, second, part(others + 1, 0, ["C"])], ["A", "B"]) == []
+  expect listed([first, second, even_part(others, 0, ["C"])], ["A", "B"]) == ["0+1"]
+  expect listed([first, second, even_part(others + 1, 0, ["C"])], ["A", "B"]) == []
 }
 
 test "equal pairs go by their first part and then their second, whatever the rounding" {
   failures = each(0..40)
   lit = each(0..=failures)
   codes = numbered("C", 4)
-  expect listed(codes.map(code => part(failures, lit, [code])), codes) == ["0+1", "0+2", "0+3"]
+  expect listed(codes.map(code => even_part(failures, lit, [code])), codes) == ["0+1", "0+2", "0+3"]
 }
 
 test "so do pairs whose parts have their codes in another order, or other priors" {
-  var twin = part(20, 17, ["A"])
+  var twin = even_part(20, 17, ["A"])
   for lit in 1..=each(1..9) {
     twin.links["X{lit}"] = Link { is_listed: true, lit, unlit: 20 - lit }
   }
 
   reversed = Part { ..twin, links: Map.of_pairs((copy twin.links).into_list().reversed()) }
-  other = part(20, 20, ["B"])
+  other = even_part(20, 20, ["B"])
   expect listed([twin, other, reversed], ["A", "B"]) == ["0+1", "1+2", "0+2"]
   expect listed([reversed, other, twin], ["A", "B"]) == ["0+1", "1+2", "0+2"]
 
@@ -70,31 +57,33 @@ test "so do pairs whose parts have their codes in another order, or other priors
 
 test "one failure in a billion isn't a tie" {
   billion = 1_000_000_000
-  parts = [part(billion, billion, ["A"]), part(billion, billion, ["B"])]
-  expect listed(parts + [part(billion + 1, billion + 1, ["B"])], ["A", "B"])[..2] == ["0+2", "0+1"]
+  parts = [even_part(billion, billion, ["A"]), even_part(billion, billion, ["B"])]
+  expect listed(parts + [even_part(billion + 1, billion + 1, ["B"])], ["A", "B"])[..2]
+    == ["0+2", "0+1"]
 }
 
 test "pairs whose probabilities are too small for a float are still in order" {
   (a, b, c) = (numbered("A", 300), numbered("B", 400), numbered("C", 500))
-  parts = [part(9, 9, a), part(9, 9, b), part(9, 9, c), part(9, 9, ["D"])]
+  parts = [even_part(9, 9, a), even_part(9, 9, b), even_part(9, 9, c), even_part(9, 9, ["D"])]
   expect listed(parts, a + b + c + ["D"]) == ["1+2", "0+2", "0+1"]
 }
 
 test "the largest counts don't overflow" {
   most = 1_000_000_000_000_000
-  parts = [part(most, most, numbered("A", 9)), part(most, most, numbered("B", 9))]
-  others = List.filled(10_000, part(most, most, ["C"]))
+  parts = [even_part(most, most, numbered("A", 9)), even_part(most, most, numbered("B", 9))]
+  others = List.filled(10_000, even_part(most, most, ["C"]))
   expect listed(parts + others, numbered("A", 9) + numbered("B", 9)) == ["0+1"]
 }
 
-// Generated networks have few codes, so that they overlap.
+// Generated networks have few codes, so that they overlap. Every cell is drawn directly, so some
+// are ones that no description or repair would give.
 type Code = a | b | c | d | e
 data Cell { code: Code, is_listed: Bool, lit: u8, unlit: u8 }
-data Row { failures: u16, cells: List<Cell>, is_retired: Bool }
-type Rows = List<Row> where it.size <= 8
+data ArbitraryRow { failures: u16, cells: List<Cell>, is_retired: Bool }
+type ArbitraryRows = List<ArbitraryRow> where it.size <= 8
 
-fn generated_tables(rows: [Row]) -> Tables {
-  var built = tables_of(rows.map(row => {
+fn arbitrary_tables(rows: [ArbitraryRow]) -> Tables {
+  var built = numbered_tables(rows.map(row => {
     links = Map.of(row.cells, cell => {
       link = Link { is_listed: cell.is_listed, lit: cell.lit, unlit: cell.unlit }
       ("{cell.code.name}", link)
@@ -135,8 +124,8 @@ fn plain_weight(network: Tables, names: [Text], active: [Code]) -> F64 {
   weight
 }
 
-test "matches the plain formula, over every pair" (rows: Rows, active: List<Code>) {
-  network = generated_tables(rows)
+test "matches the plain formula, over every pair" (rows: ArbitraryRows, active: List<Code>) {
+  network = arbitrary_tables(rows)
   names = network.parts.keys().filter(
     name => not network.retired.has(name)
       and active.any(code => network.parts[name].links.has(code.name))
@@ -169,8 +158,8 @@ test "matches the plain formula, over every pair" (rows: Rows, active: List<Code
   }
 }
 
-test "the order of the codes doesn't change a bit" (rows: Rows, active: List<Code>) {
-  network = generated_tables(rows)
+test "the order of the codes doesn't change a bit" (rows: ArbitraryRows, active: List<Code>) {
+  network = arbitrary_tables(rows)
   codes = active.map(code => "{code.name}")
   expect rank(network, Set.of(codes)) == rank(network, Set.of(codes.reversed()))
 }

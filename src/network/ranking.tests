@@ -1,19 +1,5 @@
-import ./tables { Count, Pair }
-
-fn part(failures: Count, lit_counts: [(Str, Count)]) -> Part {
-  var links = Map<Text, Link>()
-  for (code, lit) in lit_counts {
-    links[code] = Link { is_listed: true, lit, unlit: failures - lit }
-  }
-
-  Part { failures, links }
-}
-
-fn tables_of(parts: [(Text, Part)]) -> Tables {
-  var built = Tables.new()
-  built.add_parts(Map.of_pairs(parts))
-  built
-}
+import ./samples { part, tables_of }
+import ./tables { Pair }
 
 fn names(causes: [Cause]) -> List<Text> { causes.map(cause => cause.part) }
 
@@ -56,14 +42,15 @@ test "thousands of stray codes don't underflow, or change the answer" {
   expect (crowded[0].probability - rank(garage(), Set.of(["A", "B"]))[0].probability).abs() < 1e-12
 }
 
-// Generated networks have few parts and codes, so that they overlap.
+// Generated networks have few parts and codes, so that they overlap. A code that a part
+// doesn't list is only ever learned from a repair.
 type PartName = valve | turbo | pump
 type Code = a | b | c | d
-data Row { name: PartName, failures: u16, links: List<(Code, u16, u16)> }
+data DescribedRow { name: PartName, failures: u16, links: List<(Code, u16, u16)> }
 
 fn code_set(codes: [Code]) -> Set<Text> { Set.of(codes.map(code => "{code.name}")) }
 
-fn generated_tables(rows: [Row], repairs: [(PartName, List<Code>)]) -> Tables {
+fn tables_after_repairs(rows: [DescribedRow], repairs: [(PartName, List<Code>)]) -> Tables {
   var built = tables_of(rows.map(row => {
     links = Map.of(
       row.links,
@@ -99,11 +86,11 @@ fn plain_joint(network: Tables, name: Str, active: [Code]) -> F64 {
 }
 
 test "matches Bayes' rule on the whole network" (
-  rows: List<Row>,
+  rows: List<DescribedRow>,
   repairs: List<(PartName, List<Code>)>,
   active: List<Code>,
 ) {
-  network = generated_tables(rows, repairs)
+  network = tables_after_repairs(rows, repairs)
   causes = rank(network, code_set(active))
   evidence = network.parts.keys().sum(name => plain_joint(network, name, active))
   for name, _ in network.parts {
@@ -116,29 +103,29 @@ test "matches Bayes' rule on the whole network" (
 }
 
 test "once parts are retired, the others are ranked as if those had never been described" (
-  rows: List<Row>,
+  rows: List<DescribedRow>,
   repairs: List<(PartName, List<Code>)>,
   retired: List<PartName>,
   active: List<Code>,
 ) {
-  var network = generated_tables(rows, repairs)
+  var network = tables_after_repairs(rows, repairs)
   for name in retired { network.retire(name.name) }
-  without = generated_tables(rows.filter(row => not retired.has(row.name)), repairs)
+  without = tables_after_repairs(rows.filter(row => not retired.has(row.name)), repairs)
   expect rank(network, code_set(active)) == rank(without, code_set(active))
 }
 
-test "the order of the codes doesn't change a bit" (rows: List<Row>, active: List<Code>) {
-  network = generated_tables(rows, [])
+test "the order of the codes doesn't change a bit" (rows: List<DescribedRow>, active: List<Code>) {
+  network = tables_after_repairs(rows, [])
   expect rank(network, code_set(active)) == rank(network, code_set(active.reversed()))
 }
 
 test "a repair makes its part likelier for the same codes" (
-  rows: List<Row>,
+  rows: List<DescribedRow>,
   repairs: List<(PartName, List<Code>)>,
   first: Code,
   others: List<Code>,
 ) {
-  var network = generated_tables(rows, repairs)
+  var network = tables_after_repairs(rows, repairs)
   codes = code_set(others + [first])
   for name in network.parts.keys() {
     before = probability_of(rank(network, codes), name)
@@ -151,11 +138,11 @@ test "a repair makes its part likelier for the same codes" (
 }
 
 test "a two-part repair never lowers the sum of its parts' probabilities, for the same codes" (
-  rows: List<Row>,
+  rows: List<DescribedRow>,
   repairs: List<(PartName, List<Code>)>,
   active: List<Code>,
 ) {
-  var network = generated_tables(rows, repairs)
+  var network = tables_after_repairs(rows, repairs)
   codes = code_set(active)
   described = network.parts.keys()
   for at, first in described {
