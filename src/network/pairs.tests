@@ -99,7 +99,7 @@ fn arbitrary_tables(rows: [ArbitraryRow]) -> Tables {
   built
 }
 
-// The weight of one part or of two, with a factor for every code, as README.md gives it.
+// The weight of one part or of two, with a factor for every code, as NOTES.md gives it.
 fn plain_weight(network: Tables, names: [Text], active: [Code]) -> F64 {
   in_use = network.parts.filter((name, _) => not network.retired.has(name)).values()
   var weight = if names.size == 2 {
